@@ -1,0 +1,20 @@
+# Notes
+
+## Open questions about the spec
+- **How narrow is too narrow?** The spec gives no width. The line keeps half a cell clear of the
+  mask's edge, so a part that's one cell wide has no room for it. A cell is *usable* if it's in some
+  2 by 2 block of the mask, wherever that block lies on the grid.
+- **What about two wide parts that are joined only by a narrow neck?** They can't share a line, and
+  leaving one empty would skip usable cells. So each counts as a region and gets its own line, and
+  the neck is marked. A *region* is the cells of a chain of overlapping 2 by 2 blocks.
+
+## Rules that must always hold
+1. I never cut the thread inside a region: each one gets exactly one line, which ends where it began.
+2. The line never crosses or touches itself, or another line.
+3. The line never leaves my mask.
+4. Every usable cell is visited, and every other cell of the mask is marked as unfilled.
+5. Dark zones get tighter turns than light ones.
+6. The length that I'm told is the length that's drawn, and the starting point is where the line starts.
+
+## Other rules
+- A run never writes its picture over its own mask.
