@@ -79,7 +79,7 @@ spec fn is_in_block(mask: Mask, x: Int, y: Int, dx: Int, dy: Int) -> Bool {
     and is_in_shape(mask, x + dx, y + dy)
 }
 
-spec fn is_too_narrow(mask: Mask, x: Int, y: Int) -> Bool {
+pub spec fn is_too_narrow(mask: Mask, x: Int, y: Int) -> Bool {
   is_in_shape(mask, x, y)
     and not is_in_block(mask, x, y, -1, -1)
     and not is_in_block(mask, x, y, 1, -1)

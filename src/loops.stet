@@ -1,0 +1,97 @@
+// Covers a mask with small square loops, before any of them are joined.
+//
+// The loops sit on the grid's crossings and not in its cells. That keeps them half a cell from the
+// edge, and lets a strip that's two cells wide hold a row of them wherever it lies.
+import ./grid { Point, cell_units }
+import ./mask { Mask, is_in_shape, is_too_narrow }
+
+// Each loop has a square plot to itself, which extends `reach` from its center. The loop runs at
+// `radius`, which is half of that, so it's as far from its neighbors as from its own other side.
+pub table Scale | reach: Int | radius: Int {
+  large         | 4          | 2
+  small         | 2          | 1
+}
+
+pub data Loop { center: Point, scale: Scale }
+
+// Whether cell (x, y) is less than `margin` from the loop's plot, or overlaps it if that's 0.
+spec fn is_near(item: Loop, x: Int, y: Int, margin: Int) -> Bool {
+  distance = item.scale.reach + margin
+  x * cell_units < item.center.x + distance
+    and item.center.x - distance < (x + 1) * cell_units
+    and y * cell_units < item.center.y + distance
+    and item.center.y - distance < (y + 1) * cell_units
+}
+
+spec fn suits(mask: Mask, item: Loop) -> Bool {
+  every x: Int, y: Int {
+    (if is_near(item, x, y, cell_units / 2) { is_in_shape(mask, x, y) })
+      and (if is_near(item, x, y, 0) and item.scale == :large { mask.rows[y][x] == :light })
+  }
+}
+
+spec fn covers(placed: [Loop], x: Int, y: Int) -> Bool {
+  any item in placed { is_near(item, x, y, 0) }
+}
+
+// Whether the loops cover all four cells at crossing (x, y), if those are all in the shape.
+spec fn fills_crossing(mask: Mask, placed: [Loop], x: Int, y: Int) -> Bool {
+  if is_in_shape(mask, x - 1, y - 1)
+      and is_in_shape(mask, x, y - 1)
+      and is_in_shape(mask, x - 1, y)
+      and is_in_shape(mask, x, y) {
+    covers(placed, x - 1, y - 1)
+      and covers(placed, x, y - 1)
+      and covers(placed, x - 1, y)
+      and covers(placed, x, y)
+  } else {
+    true
+  }
+}
+
+// Returns the loops for crossing (x, y): four small ones if it touches a dark cell, or else a large
+// one, or none if there's no room.
+fn loops_at(mask: Mask, x: Int, y: Int) -> List<Loop> {
+  claim every item in result { suits(mask, item) }
+  claim fills_crossing(mask, result, x, y)
+
+  if not mask.has_room_at(x, y) { return [] }
+  center = Point { x: x * cell_units, y: y * cell_units }
+  tones = [mask.tone(x - 1, y - 1), mask.tone(x, y - 1), mask.tone(x - 1, y), mask.tone(x, y)]
+  if not tones.has(:dark) { return [Loop { center, scale: :large }] }
+
+  [
+    Loop { center: center.moved(:north_west, Scale.small.reach), scale: :small },
+    Loop { center: center.moved(:north_east, Scale.small.reach), scale: :small },
+    Loop { center: center.moved(:south_west, Scale.small.reach), scale: :small },
+    Loop { center: center.moved(:south_east, Scale.small.reach), scale: :small },
+  ]
+}
+
+// Returns all of the mask's loops, starting from the top left.
+pub fn place(mask: Mask) -> List<Loop> {
+  // Every loop is at least half a cell inside the shape, and no large loop covers a dark cell.
+  claim every item in result { suits(mask, item) }
+
+  // No usable cell is left without a loop.
+  claim every x: Int, y: Int {
+    if is_in_shape(mask, x, y) and not is_too_narrow(mask, x, y) { covers(result, x, y) }
+  }
+
+  var placed = List<Loop>()
+  for y, row in mask.rows {
+    invariant every i: Int, j: Int {
+      if j < y { fills_crossing(mask, placed, i, j) }
+    }
+
+    for x in 0..row.size {
+      invariant every i: Int, j: Int {
+        if j < y or j == y and i < x { fills_crossing(mask, placed, i, j) }
+      }
+
+      placed.append(loops_at(mask, x, y))
+    }
+  }
+
+  placed
+}
