@@ -1,0 +1,85 @@
+// Finds where neighboring loops can be spliced, and picks enough of those places to join them all.
+import graph
+import ./grid { Direction, Point }
+import ./loops { Loop, Scale }
+
+// `from` and `to` are positions in the list of loops, and `to` lies in `direction` from `from`.
+pub data Splice { from: Size, to: Size, direction: Direction }
+
+// Finds loops by where they are.
+type Plots { loops: [Loop], by_center: Map<Point, Size> }
+
+fn Plots.new(loops: [Loop]) -> Plots {
+  var by_center = Map<Point, Size>()
+  for index, item in loops { by_center[item.center] = index }
+  Plots { loops, by_center }
+}
+
+// Returns the loop whose plot holds this point, which mustn't be on a plot's border.
+fn Plots.owner(self, point: Point) -> Size? {
+  large = Scale.large.reach
+  small = Scale.small.reach
+  crossing = Point {
+    x: middle(point.x + large, large) - large,
+    y: middle(point.y + large, large) - large,
+  }
+
+  if @by_center.get(crossing) is some(index) { return index }
+  @by_center.get(Point { x: middle(point.x, small), y: middle(point.y, small) })
+}
+
+// Cuts the number line at each multiple of `2 * reach`, and returns the middle of the value's
+// piece.
+fn middle(value: Int, reach: Int) -> Int { value - value.floor_mod(2 * reach) + reach }
+
+// Returns the loop across a side of this one. A large loop's side may face two small loops, but has
+// room for only one splice, so this picks the upper or the left of them.
+fn Plots.across_side(self, index: Size, side: Direction) -> Size? {
+  item = @loops[index]
+  along: Direction = if side.dx == 0 { :west } else { :north }
+  @owner(item.center.moved(side, item.scale.reach + 1).moved(along, 1))
+}
+
+// Returns the loop across a corner of this one, if that corner is all that they share. Without
+// these splices, a thin slanting part would fall into many separate lines.
+fn Plots.across_corner(self, index: Size, corner: Direction) -> Size? {
+  item = @loops[index]
+  tip = item.center.moved(corner, item.scale.reach)
+  is_flanked = [-2, 2].any(turn => @owner(tip.moved(corner.turned(turn), 1)) is not none)
+  if is_flanked { none } else { @owner(tip.moved(corner, 1)) }
+}
+
+fn Plots.neighbor(self, index: Size, direction: Direction) -> Size? {
+  if direction.is_diagonal() {
+    @across_corner(index, direction)
+  } else {
+    @across_side(index, direction)
+  }
+}
+
+// Returns every possible splice once. No two of them use the same side or corner of a loop.
+pub fn possible(loops: [Loop]) -> List<Splice> {
+  plots = Plots(loops)
+  var found = List<Splice>()
+  for from in 0..loops.size {
+    for direction in [Direction.east, :south_east, :south, :south_west] {
+      to = plots.neighbor(from, direction) else continue
+      if plots.neighbor(to, direction.opposite()) == from {
+        found.push(Splice { from, to, direction })
+      }
+    }
+  }
+
+  found
+}
+
+// Returns the cheapest splices that join each region's loops. They form a tree, because a splice
+// between two loops that were already joined would cut their line in two.
+pub fn spanning_trees(loop_count: Size, choices: [Splice], costs: [u32]) -> List<Splice> {
+  require costs.size == choices.size
+
+  edges: List<(Int, Int)> = choices.map(splice => (Int(splice.from), Int(splice.to)))
+  network = graph.Network.from_edges(loop_count, edges)
+    else panic("a mask that fits in memory has under 2^30 splices")
+  network.minimum_spanning_tree(costs).map(edge => choices[edge])
+}
