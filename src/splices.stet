@@ -33,11 +33,10 @@ fn Plots.owner(self, point: Point) -> Size? {
 fn middle(value: Int, reach: Int) -> Int { value - value.floor_mod(2 * reach) + reach }
 
 // Returns the loop across a side of this one. A large loop's side may face two small loops, but has
-// room for only one splice, so this picks the upper or the left of them.
+// room for only one splice, so this picks the one that comes first, going clockwise.
 fn Plots.across_side(self, index: Size, side: Direction) -> Size? {
   item = @loops[index]
-  along: Direction = if side.dx == 0 { :west } else { :north }
-  @owner(item.center.moved(side, item.scale.reach + 1).moved(along, 1))
+  @owner(item.center.moved(side, item.scale.reach + 1).moved(side.turned(-2), 1))
 }
 
 // Returns the loop across a corner of this one, if that corner is all that they share. Without

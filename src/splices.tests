@@ -11,7 +11,7 @@ test "loops that share a side can be spliced, and so need no splice at a corner"
 }
 
 test "a large loop is spliced to just one of the two small loops beside it" {
-  expect possible_in("#++\n+++").filter(((_, _, to)) => to == 4) == [(1, :east, 4)]
+  expect possible_in("#++\n+++").filter(((_, _, to)) => to == 4) == [(3, :east, 4)]
   expect possible_in("++#\n+++").filter(((from, _, _)) => from == 0) == [(0, :east, 1)]
 }
 

@@ -1,0 +1,47 @@
+import random
+import vectors { vec2 }
+import ./inspect { Side }
+import ./mask
+
+// Joins the loops along a random tree.
+fn lines_in(text: Str, seed: u32 = 0) -> List<Line> {
+  placed = loops.place(mask.parse(text))
+  choices = splices.possible(placed)
+  var rng = random.new(seed)
+  costs = List.filled_by(choices.size, _ => u32(rng.below(100)))
+  follow(placed, splices.spanning_trees(placed.size, choices, costs))
+}
+
+fn corners_in(text: Str) -> List<List<(Int, Int)>> {
+  lines_in(text).map(line => line.corners.map(point => (point.x, point.y)))
+}
+
+fn paths_in(text: Str, seed: u32) -> List<List<inspect.Spot>> {
+  lines_in(text, seed).map(line => {
+    closed = line.corners + [line.corners[0]]
+    inspect.through(closed.map(point => vec2(F64(point.x), F64(point.y)) / F64(grid.cell_units)))
+  })
+}
+
+test "a row of loops becomes one long rectangle" {
+  expect corners_in("++++\n++++") == [[(6, 6), (26, 6), (26, 10), (6, 10)]]
+}
+
+test "a splice at a corner makes a slanting neck" {
+  expect corners_in("++\n+++\n.++") == [
+    [(6, 6), (10, 6), (10, 8), (16, 14), (18, 14), (18, 18), (14, 18), (14, 16), (8, 10), (6, 10)],
+  ]
+}
+
+test "a splice between the two scales makes no spike" {
+  expect inspect.fault_in("++#\n+++", paths_in("++#\n+++", u32(each(0..20)))) is none
+}
+
+test "two parts that meet only by a narrow neck get a line each" {
+  expect lines_in("++.##\n+++##").size == 2
+}
+
+test "any tree gives lines that keep the rules" (width: Side, height: Side, seed: u32) {
+  text = inspect.random_mask(width, height, seed)
+  expect inspect.fault_in(text, paths_in(text, seed)) is none
+}
