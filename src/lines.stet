@@ -1,10 +1,13 @@
 // Follows spliced loops, to turn each tree of them into one closed line.
 import ./grid { Direction, Point }
-import ./loops { Loop }
+import ./loops { Loop, Scale }
 import ./splices { Splice }
 
+// `scale` is that of the loop that the corner came from.
+pub data Corner { point: Point, scale: Scale }
+
 // A closed line with sharp corners. It runs clockwise, and turns at every corner.
-pub data Line { corners: List<Point> }
+pub data Line { corners: List<Corner> }
 
 // For each side and corner of a loop, the loop that it's spliced to.
 type Exits = [u32?; 8]
@@ -21,21 +24,22 @@ fn exits_of(loop_count: Size, chosen: [Splice]) -> List<Exits> {
 }
 
 // Returns a corner of the loop, or the middle of a side.
-fn point_on(item: Loop, direction: Direction) -> Point {
-  item.center.moved(direction, item.scale.radius)
+fn point_on(item: Loop, direction: Direction) -> Corner {
+  Corner { point: item.center.moved(direction, item.scale.radius), scale: item.scale }
 }
 
 // Adds a point, in place of the last one if the line doesn't turn there.
-fn extend(edit corners: List<Point>, next: Point) {
+fn extend(edit corners: List<Corner>, corner: Corner) {
   if corners.size >= 2 {
-    before = corners[corners.size - 2]
-    last = corners[corners.size - 1]
+    before = corners[corners.size - 2].point
+    last = corners[corners.size - 1].point
+    next = corner.point
     if (last.x - before.x) * (next.y - last.y) == (last.y - before.y) * (next.x - last.x) {
       _ = corners.pop()
     }
   }
 
-  corners.push(next)
+  corners.push(corner)
 }
 
 // Goes clockwise around a loop, and takes every splice that it meets, like someone who walks a maze
@@ -43,7 +47,7 @@ fn extend(edit corners: List<Point>, next: Point) {
 //
 // `first` has to be the tree's top left loop, so that the line starts at a corner.
 fn walk(loops: [Loop], exits: [Exits], first: Size, edit is_visited: List<Bool>) -> Line {
-  var corners = List<Point>(), at = first, direction = Direction.north_west
+  var corners = List<Corner>(), at = first, direction = Direction.north_west
   loop {
     is_visited[at] = true
     if exits[at][Int(direction)] is some(next) {

@@ -13,12 +13,12 @@ fn lines_in(text: Str, seed: u32 = 0) -> List<Line> {
 }
 
 fn corners_in(text: Str) -> List<List<(Int, Int)>> {
-  lines_in(text).map(line => line.corners.map(point => (point.x, point.y)))
+  lines_in(text).map(line => line.corners.map(corner => (corner.point.x, corner.point.y)))
 }
 
 fn paths_in(text: Str, seed: u32) -> List<List<inspect.Spot>> {
   lines_in(text, seed).map(line => {
-    closed = line.corners + [line.corners[0]]
+    closed = (line.corners + [line.corners[0]]).map(corner => corner.point)
     inspect.through(closed.map(point => vec2(F64(point.x), F64(point.y)) / F64(grid.cell_units)))
   })
 }

@@ -1,0 +1,57 @@
+// Rounds a line's corners into arcs of circles, and measures it. Lengths are in the grid's units.
+import vectors { Vec2, vec2 }
+import ./lines { Corner, Line }
+
+pub type Position = Vec2<F64>
+
+// An arc through `angle` radians, which is negative for a turn to the left.
+pub data Turn { from: Position, to: Position, radius: F64, angle: F64 }
+
+// A smooth closed line. It runs straight from each turn to the next, and from the last to the
+// first.
+pub data Curve { turns: List<Turn> }
+
+// How far from its corner a turn may begin, in radii of the loop that it came from. Much more would
+// swing the line out of the cell at a corner of the shape, and leave that unvisited.
+const max_sweep = 2.5
+
+fn position(corner: Corner) -> Position { vec2(F64(corner.point.x), F64(corner.point.y)) }
+
+// A turn takes at most half of the stretch on each side of it, so it can't overlap the next one.
+fn turn_at(before: Corner, corner: Corner, after: Corner) -> Turn {
+  tip = position(corner)
+  incoming = tip - position(before)
+  outgoing = position(after) - tip
+  room = min(incoming.length(), outgoing.length()) / 2.0
+  sweep = min(room, max_sweep * F64(corner.scale.radius))
+  angle = incoming.cross(outgoing).atan2(incoming.dot(outgoing))
+  Turn {
+    from: tip - incoming * (sweep / incoming.length()),
+    to: tip + outgoing * (sweep / outgoing.length()),
+    radius: sweep / (angle.abs() / 2.0).tan(),
+    angle,
+  }
+}
+
+pub fn rounded(line: Line) -> Curve {
+  corners = line.corners
+  count = corners.size
+  Curve {
+    turns: List.filled_by(
+      count,
+      i => turn_at(corners[(i + count - 1) % count], corners[i], corners[(i + 1) % count]),
+    ),
+  }
+}
+
+pub fn Curve.start(self) -> Position { @turns[0].from }
+
+pub fn Curve.length(self) -> F64 {
+  var length = 0.0
+  for i, turn in @turns {
+    next = @turns[(i + 1) % @turns.size]
+    length += turn.radius * turn.angle.abs() + (next.from - turn.to).length()
+  }
+
+  length
+}
