@@ -1,0 +1,117 @@
+// Draws a design as SVG. Its coordinates are the grid's units, and its size is in millimeters.
+import markup
+import ./curves { Curve, Position }
+import ./design { Design }
+import ./grid { cell_units }
+import ./mask { Cell, Mask }
+
+// The side of a cell, in millimeters.
+pub type CellSize = F64 where 0.1 <= it <= 10_000.0, "must be from 0.1 to 10000 millimeters"
+
+// The page is never narrower than this many cells, so that its caption can be read.
+const min_page_cells = 16
+
+fn number(value: F64) -> Text { value.to_fixed(3).without_trailing_zeros() }
+
+fn pair(at: Position) -> Text { "{number(at.x)} {number(at.y)}" }
+
+fn millimeters(units: F64, cell_size: CellSize) -> F64 { units / F64(cell_units) * cell_size }
+
+fn length_text(units: F64, cell_size: CellSize) -> Text {
+  length = millimeters(units, cell_size)
+  if length < 1000.0 { "{length.to_fixed(1)} mm" } else { "{(length / 1000.0).to_fixed(3)} m" }
+}
+
+pub fn summary(design: Design, cell_size: CellSize) -> Text {
+  length = length_text(design.curves.sum(curve => curve.length()), cell_size)
+  var text = "{design.curves.size.with_noun("line", "lines")}, total length {length}"
+  if not design.unfilled.is_empty() {
+    text.add(", {design.unfilled.size.with_noun("cell", "cells")} unfilled")
+  }
+
+  text
+}
+
+// Covers the shape with a rectangle for each run of cells in a row.
+fn shape_path(mask: Mask) -> Text {
+  var path = ""
+  for y, row in mask.rows {
+    var x = 0
+    for run in row.chunks_by(tone => tone == :outside) {
+      width = run.size * cell_units
+      if mask.has(x, y) {
+        path.add("M{x * cell_units} {y * cell_units}h{width}v{cell_units}h-{width}z")
+      }
+
+      x += run.size
+    }
+  }
+
+  path
+}
+
+fn curve_path(curve: Curve) -> Text {
+  var path = "M{pair(curve.start())}", at = curve.start()
+  for turn in curve.turns {
+    if (turn.from - at).length() > 1e-6 { path.add(" L{pair(turn.from)}") }
+    radius = number(turn.radius)
+    path.add(" A{radius} {radius} 0 0 {if turn.angle > 0.0 { 1 } else { 0 }} {pair(turn.to)}")
+    at = turn.to
+  }
+
+  path.add(" Z")
+  path
+}
+
+fn line_element(index: Int, curve: Curve, cell_size: CellSize) -> Html {
+  """
+    <path class="line" d="{curve_path(curve)}"><title>Line {index + 1}: {length_text(curve.length(), cell_size)}</title></path>
+
+    """
+}
+
+fn start_element(curve: Curve) -> Html {
+  """
+    <circle class="start" cx="{number(curve.start().x)}" cy="{number(curve.start().y)}" r="1.7"/>
+
+    """
+}
+
+// A square with a cross in it, so that the mark survives a black and white printer.
+fn unfilled_element(cell: Cell) -> Html {
+  """
+    <path class="unfilled" d="M{cell.x * cell_units} {cell.y * cell_units} m0.5 0.5h7v7h-7z m2 2l3 3m0 -3l-3 3"/>
+
+    """
+}
+
+pub fn svg(mask: Mask, design: Design, cell_size: CellSize) -> Text {
+  margin = F64(cell_units)
+  width = F64(max(mask.width(), min_page_cells) * cell_units) + 2.0 * margin
+  font_size = width / 45.0
+  baseline = F64(mask.height() * cell_units) + margin / 2.0 + font_size * 1.5
+  height = margin + baseline + font_size * 1.5 + margin
+  caption = summary(design, cell_size)
+  lines = List.filled_by(design.curves.size, i => line_element(i, design.curves[i], cell_size))
+  starts = design.curves.map(curve => start_element(curve))
+  unfilled = design.unfilled.map(cell => unfilled_element(cell))
+  page: Html = """
+    <svg xmlns="http://www.w3.org/2000/svg" width="{number(millimeters(width, cell_size))}mm" height="{number(millimeters(height, cell_size))}mm" viewBox="{-margin} {-margin} {number(width)} {number(height)}">
+    <title>{caption}</title>
+    <rect id="paper" x="{-margin}" y="{-margin}" width="{number(width)}" height="{number(height)}" fill="#ffffff"/>
+    <path id="shape" fill="#f8f1e4" d="{shape_path(mask)}"/>
+    <g id="unfilled" fill="#fbdad5" stroke="#c8402f" stroke-width="0.4">
+    {unfilled}</g>
+    <g id="lines" fill="none" stroke="#1f2f54" stroke-width="0.8">
+    {lines}</g>
+    <g id="starts" fill="#12a150" stroke="#ffffff" stroke-width="0.5">
+    {starts}</g>
+    <g id="caption" font-family="sans-serif" font-size="{number(font_size)}" fill="#1f2f54">
+    <text x="0" y="{number(baseline)}">{caption}</text>
+    <text x="0" y="{number(baseline + font_size * 1.5)}" fill="#6b7280">Start at a green dot. Red marks are too narrow to sew.</text>
+    </g>
+    </svg>
+
+    """
+  page.xml()
+}

@@ -1,0 +1,124 @@
+// These read the finished SVG back, and judge what it really draws.
+import vectors { vec2 }
+import ./inspect { Side, Spot }
+import ./styles { Style }
+
+fn drawn(text: Str, style: Style = :wander, seed: Int = 1, cell_size: CellSize = 10.0) -> Text {
+  shape = mask.parse(text)
+  svg(shape, design.fill(shape, style, seed), cell_size)
+}
+
+fn between(text: Str, before: Str, after: Str) -> Str {
+  rest = text.cut_text(before).1 else panic("no {before}")
+  rest.cut_text(after).0
+}
+
+fn elements(picture: Str, class: Str) -> List<Str> {
+  picture.lines().filter(line => line.contains("class=\"{class}\""))
+}
+
+fn float(word: Str) -> F64 { word.to_float() else panic("{word} isn't a number") }
+
+fn spot(x: Str, y: Str) -> Spot { vec2(float(x), float(y)) / 8.0 }
+
+// Follows the shorter arc to `end`, as SVG defines it.
+fn go_around(edit path: List<Spot>, end: Spot, radius: F64, is_clockwise: Bool) {
+  start = path[path.size - 1]
+  chord = end - start
+  side = if is_clockwise { 1.0 } else { -1.0 }
+  angle = 2.0 * (chord.length() / 2.0 / radius).asin()
+  center = start + chord / 2.0 + chord.perpendicular() * (side / 2.0 / (angle / 2.0).tan())
+  count = max((radius * angle / inspect.step).ceil().to_int() else panic("a bad arc"), 8)
+  for i in 1..count {
+    swept = side * angle * F64(i) / F64(count)
+    path.push(center + (start - center).rotate(vec2(swept.cos(), swept.sin())))
+  }
+
+  path.push(end)
+}
+
+fn paths_in(picture: Str) -> List<List<Spot>> {
+  elements(picture, "line").map(element => {
+    words = between(element, " d=\"", "\"").words().list()
+    var path: List<Spot> = [spot(words[0].trim_prefix("M"), words[1])], at = 2
+    while at < words.size {
+      match words[at..] {
+        ["Z"] => {
+          inspect.go_straight(edit path, path[0])
+          at += 1
+        }
+        [x, y, ..] if x.starts_with("L") => {
+          inspect.go_straight(edit path, spot(x[1..], y))
+          at += 2
+        }
+        [first, radius, "0", "0", sweep, x, y, ..] if first == "A{radius}" => {
+          go_around(edit path, spot(x, y), float(radius) / 8.0, sweep == "1")
+          at += 7
+        }
+        else => panic("unexpected {words[at]}")
+      }
+    }
+
+    path
+  })
+}
+
+fn stated_millimeters(picture: Str) -> F64 {
+  [amount, unit, ..] = between(picture, "total length ", "<").words().list() else panic("no length")
+  float(amount) * if unit.starts_with("mm") { 1.0 } else { 1000.0 }
+}
+
+fn check_rules(text: Str, style: Style, seed: Int) {
+  picture = drawn(text, style, seed, 100.0)
+  paths = paths_in(picture)
+  expect inspect.fault_in(text, paths) is none
+
+  regions = inspect.regions_of(text)
+  narrow = inspect.cells_of(text).keys().filter(cell => not regions.any(region => region.has(cell)))
+  marked = elements(picture, "unfilled").map(element => {
+    [x, y] = between(element, "d=\"M", " m").words().list() else panic("no position")
+    inspect.square_at(spot(x, y))
+  })
+
+  expect marked == narrow
+
+  starts = elements(picture, "start")
+    .map(element => spot(between(element, "cx=\"", "\""), between(element, "cy=\"", "\"")))
+  expect starts == paths.map(path => path[0])
+
+  // Eight chords fall short of a quarter circle by 0.16%, and the caption rounds to 1 mm.
+  measured = paths.sum(path => inspect.length_of(path)) * 100.0
+  expect (stated_millimeters(picture) - measured).abs() <= measured * 0.002 + 0.5
+}
+
+test "any mask's picture keeps the rules" (width: Side, height: Side, style: Style, seed: u32) {
+  check_rules(inspect.random_mask(width, height, seed), style, seed)
+}
+
+test "a dark zone gets about twice as much line as a light one" {
+  style = each(Style.all)
+  [path] = paths_in(drawn("##########++++++++++\n".repeat(10), style)) else panic("not one line")
+  var dark = 0.0, light = 0.0
+  for i in 1..path.size {
+    length = (path[i] - path[i - 1]).length()
+    if 1.0 <= path[i].x < 9.0 {
+      dark += length
+    } else if 11.0 <= path[i].x < 19.0 {
+      light += length
+    }
+  }
+
+  expect 1.8 < dark / light < 2.2
+}
+
+test "the cell size sets the page's size and the length" {
+  picture = drawn("++\n++", cell_size: 20.0)
+  expect picture.contains("width=\"360mm\"") and picture.contains("viewBox=\"-8 -8 144 ")
+  expect picture.contains("<title>1 line, total length 31.4 mm</title>")  // A circle 10 mm across.
+  expect drawn("++\n++", cell_size: 2000.0).contains("total length 3.142 m<")
+}
+
+test "a shape with no room at all is drawn as unfilled" {
+  expect drawn(".##.+").contains("0 lines, total length 0.0 mm, 3 cells unfilled")
+  expect drawn(".##.+").contains("d=\"M8 0h16v8h-16zM32 0h8v8h-8z\"")
+}
