@@ -2,7 +2,7 @@
 //
 // The loops sit on the grid's crossings and not in its cells. That keeps them half a cell from the
 // edge, and lets a strip that's two cells wide hold a row of them wherever it lies.
-import ./grid { Point, cell_units }
+import ./grid { Direction, Point, cell_units }
 import ./mask { Mask, is_in_shape, is_too_narrow }
 
 // Each loop has a square plot to itself, which extends `reach` from its center. The loop runs at
@@ -13,6 +13,14 @@ pub table Scale | reach: Int | radius: Int {
 }
 
 pub data Loop { center: Point, scale: Scale }
+
+// The distance between the centers of neighboring loops of this one's scale.
+pub fn Loop.spacing(self) -> Int { 2 * @scale.reach }
+
+// Where a neighbor of the same scale would be. No loop of the other scale is ever centered there.
+pub fn Loop.next_center(self, direction: Direction) -> Point {
+  @center.moved(direction, @spacing())
+}
 
 // Whether cell (x, y) is less than `margin` from the loop's plot, or overlaps it if that's 0.
 spec fn is_near(item: Loop, x: Int, y: Int, margin: Int) -> Bool {

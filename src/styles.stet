@@ -1,30 +1,58 @@
 // Prices each possible splice, so that the cheapest spanning tree has the look that was asked for.
 import random
+import ./grid { Direction, Point }
 import ./loops { Loop }
 import ./splices { Splice }
 
-pub type Style = wander
+pub type Style = stripes | wander
 
-// The tree takes all that it can from one rank before it takes any from the next.
+// The tree takes all that it can from one rank before it takes any from the next. Crossing between
+// light and dark only where it must keeps the zones' outlines crisp.
 type Rank = preferred | fallback | between_zones
 
 // Splices of the same rank are ordered by a random number below this.
 const rank_width = 1 << 24
 
-pub fn costs(_style: Style, seed: Int, loops: [Loop], choices: [Splice]) -> List<u32> {
-  claim result.size == choices.size
+// Stripes run along each row, and turn back at the ends, on the right and the left by turns.
+fn is_on_stripe(centers: Set<Point>, from: Loop, to: Loop) -> Bool {
+  if from.center.y == to.center.y { return true }
+  end: Direction = if (from.center.y / from.spacing()) % 2 == 0 { :west } else { :east }
+  not centers.has(from.next_center(end)) or not centers.has(to.next_center(end))
+}
 
-  var rng = random.new(seed)
+fn priced(
+  loops: [Loop],
+  choices: [Splice],
+  edit rng: random.Rng,
+  is_preferred: fn(Splice) -> Bool,
+) -> List<u32> {
   choices.map(splice => {
-    // Crossing between light and dark only where it must keeps the zones' outlines crisp.
     rank: Rank = if loops[splice.from].scale != loops[splice.to].scale {
       :between_zones
-    } else if splice.direction.is_diagonal() {
-      :fallback
-    } else {
+    } else if not splice.direction.is_diagonal() and is_preferred(splice) {
       :preferred
+    } else {
+      :fallback
     }
 
     u32(Int(rank) * rank_width + rng.below(rank_width))
   })
+}
+
+pub fn costs(style: Style, seed: Int, loops: [Loop], choices: [Splice]) -> List<u32> {
+  claim result.size == choices.size
+
+  var rng = random.new(seed)
+  match style {
+    :stripes => {
+      centers = Set.of(loops.map(item => item.center))
+      priced(
+        loops,
+        choices,
+        edit rng,
+        splice => is_on_stripe(centers, loops[splice.from], loops[splice.to]),
+      )
+    }
+    :wander => priced(loops, choices, edit rng, _ => true)
+  }
 }
