@@ -11,7 +11,7 @@ import ./styles { Style }
 data Options {
   mask: cli.FileOrDash,        // the mask, or - for standard input
   out: cli.File?,              // save the SVG here instead of printing it
-  style: Style = :wander,      // how the line winds
+  style: Style = :spirals,     // how the line winds
   cell_size: CellSize = 10.0,  // the side of a cell, in millimeters
   seed: Int = 1,               // another number gives another design
 }

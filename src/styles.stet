@@ -3,8 +3,9 @@ import random
 import ./grid { Direction, Point }
 import ./loops { Loop }
 import ./splices { Splice }
+import ./swirls
 
-pub type Style = stripes | wander
+pub type Style = spirals | stripes | wander
 
 // The tree takes all that it can from one rank before it takes any from the next. Crossing between
 // light and dark only where it must keeps the zones' outlines crisp.
@@ -44,6 +45,15 @@ pub fn costs(style: Style, seed: Int, loops: [Loop], choices: [Splice]) -> List<
 
   var rng = random.new(seed)
   match style {
+    :spirals => {
+      packed = swirls.pack(loops, edit rng)
+      priced(
+        loops,
+        choices,
+        edit rng,
+        splice => packed.is_on_arm(loops[splice.from].center, loops[splice.to].center),
+      )
+    }
     :stripes => {
       centers = Set.of(loops.map(item => item.center))
       priced(

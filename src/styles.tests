@@ -8,6 +8,16 @@ fn tree(text: Str, style: Style, seed: Int) -> List<(Point, Point)> {
     .map(splice => (placed[splice.from].center, placed[splice.to].center))
 }
 
+test "a spiral makes one path, which steps from each ring to the next just once" (seed: Int) {
+  joins = tree("++++++++\n".repeat(8), :spirals, seed)
+  expect joins.count(((from, to)) => ring_of(from) != ring_of(to)) == 3
+  expect joins.all(
+    ((center, _)) => joins.count(((from, to)) => from == center or to == center) <= 2
+  )
+}
+
+fn ring_of(point: Point) -> Int { max((point.x - 32).abs(), (point.y - 32).abs()) }
+
 test "stripes run the whole width, and turn at alternate ends" (seed: Int) {
   turns = tree("++++++\n".repeat(5), :stripes, seed).filter(((from, to)) => from.y != to.y)
   expect turns.map(((from, _)) => (from.y, from.x)).sorted() == [(8, 40), (16, 8), (24, 40)]
