@@ -2,12 +2,12 @@
 import ./curves { Curve }
 import ./lines
 import ./loops
-import ./mask { Cell, Mask }
+import ./mask { Cell, Mask, Pinch }
 import ./splices
 import ./styles { Style }
 
 // There's one curve for each region, starting from the top left.
-pub data Design { curves: List<Curve>, unfilled: List<Cell> }
+pub data Design { curves: List<Curve>, unfilled: List<Cell>, pinches: List<Pinch> }
 
 pub fn fill(mask: Mask, style: Style, seed: Int) -> Design {
   placed = loops.place(mask)
@@ -16,5 +16,6 @@ pub fn fill(mask: Mask, style: Style, seed: Int) -> Design {
   Design {
     curves: lines.follow(placed, chosen).map(line => curves.rounded(line)),
     unfilled: mask.unfilled_cells(),
+    pinches: mask.pinches(),
   }
 }

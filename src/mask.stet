@@ -109,3 +109,30 @@ pub fn Mask.unfilled_cells(self) -> List<Cell> {
 
   cells
 }
+
+// A gap that's one cell wide, between two usable cells. It's the top or the left side of `cell`.
+pub data Pinch { cell: Cell, side: Side }
+
+pub type Side = top | left
+
+// Returns the places where wide parts touch, but the line has no room to pass from one to the
+// other. No cell is unfilled there, so without a mark nothing would show why the thread has to be
+// cut.
+pub fn Mask.pinches(self) -> List<Pinch> {
+  var found = List<Pinch>()
+  for y, row in @rows {
+    for x in 0..row.size {
+      if @has_room_at(x, y) or not @is_usable(x, y) { continue }
+      cell = Cell { x, y }
+      if @is_usable(x, y - 1) and not @has_room_at(x + 1, y) {
+        found.push(Pinch { cell, side: :top })
+      }
+
+      if @is_usable(x - 1, y) and not @has_room_at(x, y + 1) {
+        found.push(Pinch { cell, side: :left })
+      }
+    }
+  }
+
+  found
+}

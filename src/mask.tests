@@ -24,3 +24,11 @@ test "a strip that's two cells wide is usable wherever it lies" {
   margin = ".".repeat(each(0..4))
   expect parse("\n".repeat(each(0..4)) + "{margin}+#\n".repeat(3)).unfilled_cells().is_empty()
 }
+
+test "wide parts that share just one side of a cell are pinched there" {
+  expect parse("++\n++++\n..++").pinches() == [Pinch { cell: Cell { x: 2, y: 1 }, side: :left }]
+  expect parse("++\n++\n.##\n.##").pinches() == [Pinch { cell: Cell { x: 1, y: 2 }, side: :top }]
+  expect parse(each("+++\n+++", "++\n+++\n.++", "++.++\n+++++", "++\n++\n..++\n..++"))
+    .pinches()
+    .is_empty()
+}

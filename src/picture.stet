@@ -3,7 +3,7 @@ import markup
 import ./curves { Curve, Position }
 import ./design { Design }
 import ./grid { cell_units }
-import ./mask { Cell, Mask }
+import ./mask { Cell, Mask, Pinch }
 
 // The side of a cell, in millimeters.
 pub type CellSize = F64 where 0.1 <= it <= 10_000.0, "must be from 0.1 to 10000 millimeters"
@@ -85,6 +85,14 @@ fn unfilled_element(cell: Cell) -> Html {
     """
 }
 
+fn pinch_element(pinch: Pinch) -> Html {
+  bar = if pinch.side == :top { "h" } else { "v" }
+  """
+    <path class="pinch" d="M{pinch.cell.x * cell_units} {pinch.cell.y * cell_units} {bar}{cell_units}" stroke-width="1.5"/>
+
+    """
+}
+
 pub fn svg(mask: Mask, design: Design, cell_size: CellSize) -> Text {
   margin = F64(cell_units)
   width = F64(max(mask.width(), min_page_cells) * cell_units) + 2.0 * margin
@@ -95,13 +103,14 @@ pub fn svg(mask: Mask, design: Design, cell_size: CellSize) -> Text {
   lines = List.filled_by(design.curves.size, i => line_element(i, design.curves[i], cell_size))
   starts = design.curves.map(curve => start_element(curve))
   unfilled = design.unfilled.map(cell => unfilled_element(cell))
+  pinches = design.pinches.map(pinch => pinch_element(pinch))
   page: Html = """
     <svg xmlns="http://www.w3.org/2000/svg" width="{number(millimeters(width, cell_size))}mm" height="{number(millimeters(height, cell_size))}mm" viewBox="{-margin} {-margin} {number(width)} {number(height)}">
     <title>{caption}</title>
     <rect id="paper" x="{-margin}" y="{-margin}" width="{number(width)}" height="{number(height)}" fill="#ffffff"/>
     <path id="shape" fill="#f8f1e4" d="{shape_path(mask)}"/>
     <g id="unfilled" fill="#fbdad5" stroke="#c8402f" stroke-width="0.4">
-    {unfilled}</g>
+    {unfilled}{pinches}</g>
     <g id="lines" fill="none" stroke="#1f2f54" stroke-width="0.8">
     {lines}</g>
     <g id="starts" fill="#12a150" stroke="#ffffff" stroke-width="0.5">

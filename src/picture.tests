@@ -122,3 +122,8 @@ test "a shape with no room at all is drawn as unfilled" {
   expect drawn(".##.+").contains("0 lines, total length 0.0 mm, 3 cells unfilled")
   expect drawn(".##.+").contains("d=\"M8 0h16v8h-16zM32 0h8v8h-8z\"")
 }
+
+test "a pinch between two regions is marked with a bar" {
+  expect drawn("++\n++++\n..++").contains("class=\"pinch\" d=\"M16 8 v8\"")
+  expect drawn("++\n++\n.++\n.++").contains("class=\"pinch\" d=\"M8 16 h8\"")
+}
