@@ -72,7 +72,7 @@ fn line_element(index: Int, curve: Curve, cell_size: CellSize) -> Html {
 
 fn start_element(curve: Curve) -> Html {
   """
-    <circle class="start" cx="{number(curve.start().x)}" cy="{number(curve.start().y)}" r="1.7"/>
+    <circle class="start" cx="{number(curve.start().x)}" cy="{number(curve.start().y)}" r="1.1"/>
 
     """
 }
@@ -99,6 +99,7 @@ pub fn svg(mask: Mask, design: Design, cell_size: CellSize) -> Text {
   font_size = width / 45.0
   baseline = F64(mask.height() * cell_units) + margin / 2.0 + font_size * 1.5
   height = margin + baseline + font_size * 1.5 + margin
+  halo = max(4.0, width / 40.0)  // A start has to be easy to find on a large page too.
   caption = summary(design, cell_size)
   lines = List.filled_by(design.curves.size, i => line_element(i, design.curves[i], cell_size))
   starts = design.curves.map(curve => start_element(curve))
@@ -113,7 +114,7 @@ pub fn svg(mask: Mask, design: Design, cell_size: CellSize) -> Text {
     {unfilled}{pinches}</g>
     <g id="lines" fill="none" stroke="#1f2f54" stroke-width="0.8">
     {lines}</g>
-    <g id="starts" fill="#12a150" stroke="#ffffff" stroke-width="0.5">
+    <g id="starts" fill="#0b9444" stroke="#12c060" stroke-opacity="0.35" stroke-width="{number(halo)}">
     {starts}</g>
     <g id="caption" font-family="sans-serif" font-size="{number(font_size)}" fill="#1f2f54">
     <text x="0" y="{number(baseline)}">{caption}</text>
