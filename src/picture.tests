@@ -95,6 +95,44 @@ test "any mask's picture keeps the rules" (width: Side, height: Side, style: Sty
   check_rules(inspect.random_mask(width, height, seed), style, seed)
 }
 
+// Returns the mask whose cells are the digits of `code`, with a symbol for each digit.
+fn numbered_mask(code: Int, width: Int, height: Int, symbols: Str) -> Text {
+  var text = "", left = code
+  for cell in 1..=width * height {
+    text.push(symbols[left % symbols.size])
+    left /= symbols.size
+    if cell % width == 0 { text.add("\n") }
+  }
+
+  text
+}
+
+test "every 3 by 3 mask keeps the rules" {
+  set_time_limit(120s)
+  for code in 1..Int(3).pow(9) {
+    check_rules(numbered_mask(code, 3, 3, ".+#"), Style.all[code / 7 % Style.all.size], code)
+  }
+}
+
+test "every light 4 by 4 mask keeps the rules" {
+  set_time_limit(120s)
+  for code in 1..1 << 16 {
+    check_rules(numbered_mask(code, 4, 4, ".+"), Style.all[code % Style.all.size], code)
+  }
+}
+
+const examples: [(Str, [u8])] = embed "../examples/"
+
+test "the examples keep the rules, with one line each" {
+  set_time_limit(120s)
+  style = each(Style.all)
+  for (_, contents) in examples {
+    text = contents.utf8() else panic("an example is text")
+    check_rules(text, style, 1)
+    expect elements(drawn(text, style), "line").size == 1
+  }
+}
+
 test "a dark zone gets about twice as much line as a light one" {
   style = each(Style.all)
   [path] = paths_in(drawn("##########++++++++++\n".repeat(10), style)) else panic("not one line")

@@ -1,0 +1,19 @@
+#!/bin/sh
+# Fills a mask of a million cells, which is a quilt 10 meters square, in each style.
+set -eu
+
+awk 'BEGIN {
+  for (y = 0; y < 1000; y++) {
+    row = ""
+    for (x = 0; x < 1000; x++) row = row ((int(x / 50) + int(y / 50)) % 4 == 0 ? "#" : "+")
+    print row
+  }
+}' > mask
+
+for style in spirals stripes wander; do
+  "$PROGRAM" mask --style "$style" -o picture.svg 2> summary
+  # Straight passes would take 25 km: 20 mm in each light cell, and 40 mm in each dark one.
+  grep -Eq '^1 line, total length 2[1-5][0-9]{3}\.[0-9]{3} m$' summary || { cat summary; exit 1; }
+  [ "$(grep -c 'class="line"' picture.svg)" = 1 ]
+  [ "$(tail -n 1 picture.svg)" = '</svg>' ]
+done
