@@ -18,3 +18,13 @@
 
 ## Other rules
 - A run never writes its picture over its own mask.
+- Tight turns reach half a cell beyond a dark cell, so a single dark cell still shows, but a light
+  stripe that's one cell wide between dark cells doesn't.
+- Cells that touch only at a corner aren't connected.
+- A mask with no cells is refused. One whose cells are all too narrow is drawn with no line, and the
+  run succeeds.
+- A tab or any other unknown character in a mask is refused, with its line and column. CR LF and a
+  byte-order mark are accepted.
+- Each line starts at the left end of its region's top row, and runs clockwise.
+- The same mask, options and seed always give the same picture.
+- The length is that of the line on the cloth, with no allowance for the bobbin or for thread ends.
