@@ -88,10 +88,6 @@ pub fn place(mask: Mask) -> List<Loop> {
 
   var placed = List<Loop>()
   for y, row in mask.rows {
-    invariant every i: Int, j: Int {
-      if j < y { fills_crossing(mask, placed, i, j) }
-    }
-
     for x in 0..row.size {
       invariant every i: Int, j: Int {
         if j < y or j == y and i < x { fills_crossing(mask, placed, i, j) }

@@ -93,10 +93,6 @@ pub fn Mask.unfilled_cells(self) -> List<Cell> {
 
   var cells = List<Cell>()
   for y, row in @rows {
-    invariant every cell: Cell {
-      cells.has(cell) == (cell.y < y and is_too_narrow(self, cell.x, cell.y))
-    }
-
     for x in 0..row.size {
       invariant every cell: Cell {
         cells.has(cell)
