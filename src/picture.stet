@@ -70,9 +70,12 @@ fn line_element(index: Int, curve: Curve, cell_size: CellSize) -> Html {
     """
 }
 
-fn start_element(curve: Curve) -> Html {
+fn start_element(curve: Curve, halo_radius: F64) -> Html {
+  x = number(curve.start().x)
+  y = number(curve.start().y)
   """
-    <circle class="start" cx="{number(curve.start().x)}" cy="{number(curve.start().y)}" r="1.1"/>
+    <circle class="halo" cx="{x}" cy="{y}" r="{number(halo_radius)}" fill-opacity="0.3"/>
+    <circle class="start" cx="{x}" cy="{y}" r="1.3"/>
 
     """
 }
@@ -99,10 +102,10 @@ pub fn svg(mask: Mask, design: Design, cell_size: CellSize) -> Text {
   font_size = width / 45.0
   baseline = F64(mask.height() * cell_units) + margin / 2.0 + font_size * 1.5
   height = margin + baseline + font_size * 1.5 + margin
-  halo = max(4.0, width / 40.0)  // A start has to be easy to find on a large page too.
+  halo_radius = max(3.0, width / 70.0)  // A start has to be easy to find on a large page too.
   caption = summary(design, cell_size)
   lines = List.filled_by(design.curves.size, i => line_element(i, design.curves[i], cell_size))
-  starts = design.curves.map(curve => start_element(curve))
+  starts = design.curves.map(curve => start_element(curve, halo_radius))
   unfilled = design.unfilled.map(cell => unfilled_element(cell))
   pinches = design.pinches.map(pinch => pinch_element(pinch))
   page: Html = """
@@ -114,11 +117,11 @@ pub fn svg(mask: Mask, design: Design, cell_size: CellSize) -> Text {
     {unfilled}{pinches}</g>
     <g id="lines" fill="none" stroke="#1f2f54" stroke-width="0.8">
     {lines}</g>
-    <g id="starts" fill="#0b9444" stroke="#12c060" stroke-opacity="0.35" stroke-width="{number(halo)}">
+    <g id="starts" fill="#0aa64b">
     {starts}</g>
     <g id="caption" font-family="sans-serif" font-size="{number(font_size)}" fill="#1f2f54">
     <text x="0" y="{number(baseline)}">{caption}</text>
-    <text x="0" y="{number(baseline + font_size * 1.5)}" fill="#6b7280">Start at a green dot. Red marks are too narrow to sew.</text>
+    <text x="0" y="{number(baseline + font_size * 1.5)}" fill="#6b7280">Start at a green dot. Parts marked in red are too narrow to sew.</text>
     </g>
     </svg>
 
