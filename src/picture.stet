@@ -97,12 +97,15 @@ fn pinch_element(pinch: Pinch) -> Html {
 }
 
 pub fn svg(mask: Mask, design: Design, cell_size: CellSize) -> Text {
-  margin = F64(cell_units)
-  width = F64(max(mask.width(), min_page_cells) * cell_units) + 2.0 * margin
+  inner_width = F64(max(mask.width(), min_page_cells) * cell_units)
+  halo_radius = max(3.0, inner_width / 70.0)  // A start has to be easy to find on a large page too.
+
+  // A start is at least half a cell inside the shape, and the rest of its halo needs room.
+  margin = max(F64(cell_units), (halo_radius - F64(cell_units / 2)).ceil())
+  width = inner_width + 2.0 * margin
   font_size = width / 45.0
   baseline = F64(mask.height() * cell_units) + margin / 2.0 + font_size * 1.5
   height = margin + baseline + font_size * 1.5 + margin
-  halo_radius = max(3.0, width / 70.0)  // A start has to be easy to find on a large page too.
   caption = summary(design, cell_size)
   lines = List.filled_by(design.curves.size, i => line_element(i, design.curves[i], cell_size))
   starts = design.curves.map(curve => start_element(curve, halo_radius))

@@ -1,6 +1,7 @@
 // These read the finished SVG back, and judge what it really draws.
-import ./inspect { Side }
-import ./readback { between, elements, paths_in, spot, stated_millimeters }
+import vectors { vec2 }
+import ./inspect { Side, Spot }
+import ./readback { attribute, between, circles_in, elements, paths_in, spot, stated_millimeters }
 import ./styles { Style }
 
 fn drawn(text: Str, style: Style = :wander, seed: Int = 1, cell_size: CellSize = 10.0) -> Text {
@@ -8,10 +9,40 @@ fn drawn(text: Str, style: Style = :wander, seed: Int = 1, cell_size: CellSize =
   svg(shape, design.fill(shape, style, seed), cell_size)
 }
 
+// The page is life size, and nothing that's drawn is cut off.
+fn check_page(text: Str, picture: Str, paths: [List<Spot>], cell_size: F64) {
+  page = readback.page_of(picture)
+
+  // Both the millimeters and the eighths of a cell are rounded to three places.
+  rounding = 0.0005 + 0.0005 / 8.0 * cell_size
+  expect (page.millimeters - page.size * cell_size).max_abs_component() <= rounding
+
+  paper = between(picture, "id=\"paper\"", ">")
+  expect spot(attribute(paper, "x"), attribute(paper, "y")) == page.corner
+  expect spot(attribute(paper, "width"), attribute(paper, "height")) == page.size
+
+  cells = inspect.cells_of(text).keys()
+  expect readback.shaded_cells(picture) == cells
+  expect cells.all(((x, y)) => page.shows(vec2(F64(x) + 0.5, F64(y) + 0.5), 0.5))
+  expect paths.all(path => path.all(at => page.shows(at, 0.05)))
+  circles = circles_in(picture, "start") + circles_in(picture, "halo")
+  expect circles.all(circle => page.shows(circle.center, circle.radius))
+
+  // The caption is below the shape. A sans-serif letter takes under 0.6 of its size on average.
+  font_size = readback.float(attribute(picture, "font-size")) / 8.0
+  for row in picture.lines().filter(line => line.starts_with("<text")) {
+    left = spot(attribute(row, "x"), attribute(row, "y"))
+    right = left + vec2(0.6 * font_size * F64(between(row, ">", "<").size), 0.0)
+    expect left.y - font_size >= F64(text.lines().size)
+    expect page.shows(left, 0.0) and page.shows(right, font_size / 4.0)  // A "g" hangs this low.
+  }
+}
+
 fn check_rules(text: Str, style: Style, seed: Int) {
   picture = drawn(text, style, seed, 100.0)
   paths = paths_in(picture)
   expect inspect.fault_in(text, paths) is none
+  check_page(text, picture, paths, 100.0)
 
   regions = inspect.regions_of(text)
   narrow = inspect.cells_of(text).keys().filter(cell => not regions.any(region => region.has(cell)))
@@ -22,9 +53,7 @@ fn check_rules(text: Str, style: Style, seed: Int) {
 
   expect marked == narrow
 
-  starts = elements(picture, "start")
-    .map(element => spot(between(element, "cx=\"", "\""), between(element, "cy=\"", "\"")))
-  expect starts == paths.map(path => path[0])
+  expect circles_in(picture, "start").map(dot => dot.center) == paths.map(path => path[0])
 
   // Eight chords fall short of a quarter circle by 0.16%, and the caption rounds to 1 mm.
   measured = paths.sum(path => inspect.length_of(path)) * 100.0
@@ -104,4 +133,18 @@ test "a shape with no room at all is drawn as unfilled" {
 test "a pinch between two regions is marked with a bar" {
   expect drawn("++\n++++\n..++").contains("class=\"pinch\" d=\"M16 8 v8\"")
   expect drawn("++\n++\n.++\n.++").contains("class=\"pinch\" d=\"M8 16 h8\"")
+}
+
+test "a wide or a tall shape lies whole on a life-size page" {
+  (width, height) = each((2, 2), (17, 3), (3, 17), (40, 25), (120, 2), (400, 2), (2, 400))
+  cell_size = each(0.1, 12.7, 10_000.0)
+  text = "{each("+", "#").repeat(width)}\n".repeat(height)
+  picture = drawn(text, cell_size: cell_size)
+  check_page(text, picture, paths_in(picture), cell_size)
+}
+
+test "the page is as wide as the longest row, wherever that is" {
+  var rows: List<Text> = ["++", "++", "++"]
+  rows[each(0..3)] = "+".repeat(30)
+  check_rules(rows.join("\n"), :wander, 1)
 }

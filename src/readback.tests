@@ -61,3 +61,52 @@ pub fn stated_millimeters(picture: Str) -> F64 {
   [amount, unit, ..] = between(picture, "total length ", "<").words().list() else panic("no length")
   float(amount) * if unit.starts_with("mm") { 1.0 } else { 1000.0 }
 }
+
+pub fn attribute(element: Str, name: Str) -> Text { between(element, " {name}=\"", "\"") }
+
+pub data Circle { center: Spot, radius: F64 }
+
+pub fn circles_in(picture: Str, class: Str) -> List<Circle> {
+  elements(picture, class).map(element => Circle {
+    center: spot(attribute(element, "cx"), attribute(element, "cy")),
+    radius: float(attribute(element, "r")) / 8.0,
+  })
+}
+
+// The page shows `size` cells from its top left `corner` on, and is printed at `millimeters`.
+pub data Page { corner: Spot, size: Spot, millimeters: Spot }
+
+pub fn page_of(picture: Str) -> Page {
+  root = between(picture, "<svg", ">")
+  [x, y, width, height] = attribute(root, "viewBox").words().list() else panic("a bad viewBox")
+  Page {
+    corner: spot(x, y),
+    size: spot(width, height),
+    millimeters: vec2(printed_size(root, "width"), printed_size(root, "height")),
+  }
+}
+
+fn printed_size(root: Str, name: Str) -> F64 {
+  float(attribute(root, name).strip_suffix("mm") else panic("the {name} isn't in millimeters"))
+}
+
+// Whether everything within `reach` of `at` is on the page.
+pub fn Page.shows(self, at: Spot, reach: F64) -> Bool {
+  near = at - @corner
+  far = @size - near
+  min(min(near.x, near.y), min(far.x, far.y)) >= reach
+}
+
+// Returns the cells that are shaded as part of the shape.
+pub fn shaded_cells(picture: Str) -> List<(Int, Int)> {
+  var cells = List<(Int, Int)>()
+  for rectangle in attribute(between(picture, "id=\"shape\"", ">"), "d").split('M').list()[1..] {
+    [x, y, width, "8", back] =
+      rectangle.split_in(ascii_set(" hv")).list() else panic("{rectangle} isn't one row high")
+    if back != "-{width}z" { panic("{rectangle} isn't a rectangle") }
+    (left, row) = inspect.square_at(spot(x, y))
+    for column in 0..inspect.square_at(spot(width, "0")).0 { cells.push((left + column, row)) }
+  }
+
+  cells
+}
