@@ -1,7 +1,7 @@
 // These read the finished SVG back, and judge what it really draws.
 import vectors { vec2 }
 import ./inspect { Side, Spot }
-import ./readback { attribute, between, circles_in, elements, paths_in, spot, stated_millimeters }
+import ./readback { attribute, between, circles_in, elements, paths_in, spot }
 import ./styles { Style }
 
 fn drawn(text: Str, style: Style = :wander, seed: Int = 1, cell_size: CellSize = 10.0) -> Text {
@@ -38,6 +38,21 @@ fn check_page(text: Str, picture: Str, paths: [List<Spot>], cell_size: F64) {
   }
 }
 
+// The caption counts the lines and gives their total length, and each line's title gives its own.
+fn check_lengths(picture: Str, paths: [List<Spot>], cell_size: F64) {
+  caption = between(picture, "<title>", "<")
+  expect between(picture, "<text", "</text>").ends_with(">{caption}")
+  expect caption.starts_with("{paths.size} line")
+  expect readback.is_length_of(between(caption, "total length ", ","), paths, cell_size)
+  for i, element in elements(picture, "line") {
+    expect readback.is_length_of(
+      between(element, "<title>Line {i + 1}: ", "<"),
+      paths[i..i + 1],
+      cell_size,
+    )
+  }
+}
+
 fn check_rules(text: Str, style: Style, seed: Int) {
   picture = drawn(text, style, seed, 100.0)
   paths = paths_in(picture)
@@ -54,10 +69,12 @@ fn check_rules(text: Str, style: Style, seed: Int) {
   expect marked == narrow
 
   expect circles_in(picture, "start").map(dot => dot.center) == paths.map(path => path[0])
-
-  // Eight chords fall short of a quarter circle by 0.16%, and the caption rounds to 1 mm.
-  measured = paths.sum(path => inspect.length_of(path)) * 100.0
-  expect (stated_millimeters(picture) - measured).abs() <= measured * 0.002 + 0.5
+  check_lengths(picture, paths, 100.0)
+  expect between(picture, "<title>", "<").ends_with(match narrow.size {
+    0 => "m"
+    1 => ", 1 cell unfilled"
+    else => ", {narrow.size} cells unfilled"
+  })
 }
 
 test "any mask's picture keeps the rules" (width: Side, height: Side, style: Style, seed: u32) {
@@ -147,4 +164,11 @@ test "the page is as wide as the longest row, wherever that is" {
   var rows: List<Text> = ["++", "++", "++"]
   rows[each(0..3)] = "+".repeat(30)
   check_rules(rows.join("\n"), :wander, 1)
+}
+
+test "lines of different lengths each state their own, at any cell size" {
+  cell_size = each(0.1, 1.0, 12.7, 250.0, 10_000.0)
+  picture = drawn("++.####.+++\n".repeat(4), each(Style.all), cell_size: cell_size)
+  expect paths_in(picture).size == 3
+  check_lengths(picture, paths_in(picture), cell_size)
 }

@@ -57,9 +57,17 @@ pub fn paths_in(picture: Str) -> List<List<Spot>> {
   })
 }
 
-pub fn stated_millimeters(picture: Str) -> F64 {
-  [amount, unit, ..] = between(picture, "total length ", "<").words().list() else panic("no length")
-  float(amount) * if unit.starts_with("mm") { 1.0 } else { 1000.0 }
+// Whether a length such as "31.4 mm" or "3.142 m" is that of these paths, on cells of this size.
+pub fn is_length_of(stated: Str, paths: [List<Spot>], cell_size: F64) -> Bool {
+  (millimeters, rounding) = match stated.words().list() {
+    [amount, "mm"] => (float(amount), 0.05)
+    [amount, "m"] => (float(amount) * 1000.0, 0.5)
+    else => panic("{stated} isn't a length")
+  }
+
+  // Eight chords fall short of a quarter circle by 0.16%.
+  measured = paths.sum(path => inspect.length_of(path)) * cell_size
+  (millimeters - measured).abs() <= measured * 0.002 + rounding
 }
 
 pub fn attribute(element: Str, name: Str) -> Text { between(element, " {name}=\"", "\"") }
