@@ -98,6 +98,15 @@ pub fn length_of(path: [Spot]) -> F64 {
   length
 }
 
+// Returns the angle by which a closed path turns at each of its points. Clockwise is positive.
+pub fn bends_of(path: [Spot]) -> List<F64> {
+  strides = List.filled_by(path.size - 1, i => path[i + 1] - path[i])
+  List.filled_by(strides.size, i => {
+    before = strides[(i + strides.size - 1) % strides.size]
+    before.cross(strides[i]).atan2(before.dot(strides[i]))
+  })
+}
+
 fn keeps_clear_of_edge(cells: Set<Square>, spot: Spot) -> Bool {
   around(square_at(spot)).all(((x, y)) => {
     nearest = spot.max(vec2(F64(x), F64(y))).min(vec2(F64(x + 1), F64(y + 1)))

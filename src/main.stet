@@ -20,6 +20,17 @@ Options is cli.Cli {
   mask as "MASK", out as "-o --out FILE", style as "-s --style", cell_size as "-c --cell-size MM"
 }
 
+// The design and the picture are made with the options that were given.
+claim before design.fill(_, style, seed) {
+  any cli.read<Options>(_, _, _, _, _) returned options {
+    style == options.style and seed == options.seed
+  }
+}
+
+claim before picture.svg(_, _, cell_size) {
+  any cli.read<Options>(_, _, _, _, _) returned options { identical(cell_size, options.cell_size) }
+}
+
 fn read_mask(file: Path?, out: Path?) -> mask.Mask {
   if file is some(source) and out is some(target) and io.is_same_file(source, target) {
     fail OverwritesMask {}

@@ -1,5 +1,8 @@
 // These tests run the real main on a simulated machine.
+import math { tau }
 import server/scenarios { CommandResult, check_all_or_nothing, read_file, run_command }
+import ./inspect
+import ./readback
 
 const kite = "++\n++##\n"
 const square = "++++++\n".repeat(6)
@@ -30,6 +33,39 @@ test "a seed repeats its design, and another seed changes it" with scenarios {
   with_tool(() => {
     expect run_command("square --seed 5") == run_command("square --seed 5")
     expect run_command("square --seed 5").stdout != run_command("square --seed -6").stdout
+  })
+}
+
+// Names the style of a picture's one line by its look. Stripes run mostly across the page, and a
+// spiral makes more than two whole turns without once turning the other way.
+fn look_of(svg: Str) -> Text {
+  [path] = readback.paths_in(svg) else panic("not one line")
+  var across = 0.0
+  for i in 1..path.size { across += (path[i].x - path[i - 1].x).abs() }
+  if across > 0.8 * inspect.length_of(path) { return "stripes" }
+  bends = inspect.bends_of(path).filter(angle => angle.abs() > 0.01)
+  is_coiled = bends.chunks_by(angle => angle > 0.0).any(run => run.sum().abs() > 2.25 * tau)
+  if is_coiled { "spirals" } else { "wander" }
+}
+
+test "the picture has the style that was asked for, and spirals by default" with scenarios {
+  with_tool(() => {
+    for symbol in ["+", "#"] {
+      input = "{symbol.repeat(12)}\n".repeat(12)
+      expect look_of(run_command("-", input).stdout) == "spirals"
+      expect run_command("-", input) == run_command("- -s spirals -c 10 --seed 1", input)
+      for style in ["spirals", "stripes", "wander"] {
+        expect look_of(run_command("- --style {style}", input).stdout) == style
+        expect look_of(run_command("- -s {style} --seed 2", input).stdout) == style
+      }
+    }
+  })
+}
+
+test "the page is printed at the cell size that was asked for" with scenarios {
+  with_tool(() => {
+    page = readback.page_of(run_command("kite --cell-size 25").stdout)
+    expect (page.millimeters - page.size * 25.0).length() < 1e-9
   })
 }
 
