@@ -5,7 +5,7 @@ import vectors { Vec2, vec2 }
 
 pub type Spot = Vec2<F64>
 
-type Square = (Int, Int)
+pub type Square = (Int, Int)
 
 // A line is judged at points that are at most this far apart.
 pub const step = 0.05

@@ -111,13 +111,33 @@ pub data Pinch { cell: Cell, side: Side }
 
 pub type Side = top | left
 
+spec fn is_wide(mask: Mask, x: Int, y: Int) -> Bool {
+  is_in_shape(mask, x, y) and not is_too_narrow(mask, x, y)
+}
+
+// Whether the cells on both sides of the gap are usable, though no 2 by 2 block holds them both.
+spec fn is_pinched(mask: Mask, gap: Pinch) -> Bool {
+  (x, y) = (gap.cell.x, gap.cell.y)
+  is_wide(mask, x, y) and not is_in_block(mask, x, y, -1, -1) and match gap.side {
+    :top => is_wide(mask, x, y - 1) and not is_in_block(mask, x, y, 1, -1)
+    :left => is_wide(mask, x - 1, y) and not is_in_block(mask, x, y, -1, 1)
+  }
+}
+
 // Returns the places where wide parts touch, but the line has no room to pass from one to the
 // other. No cell is unfilled there, so without a mark nothing would show why the thread has to be
 // cut.
 pub fn Mask.pinches(self) -> List<Pinch> {
+  claim every gap: Pinch { result.has(gap) == is_pinched(self, gap) }
+
   var found = List<Pinch>()
   for y, row in @rows {
     for x in 0..row.size {
+      invariant every gap: Pinch {
+        found.has(gap)
+          == ((gap.cell.y < y or gap.cell.y == y and gap.cell.x < x) and is_pinched(self, gap))
+      }
+
       if @has_room_at(x, y) or not @is_usable(x, y) { continue }
       cell = Cell { x, y }
       if @is_usable(x, y - 1) and not @has_room_at(x + 1, y) {

@@ -1,6 +1,6 @@
 // These read the finished SVG back, and judge what it really draws.
 import vectors { vec2 }
-import ./inspect { Side, Spot }
+import ./inspect { Side, Spot, Square }
 import ./readback { attribute, between, circles_in, elements, paths_in, spot }
 import ./styles { Style }
 
@@ -53,6 +53,36 @@ fn check_lengths(picture: Str, paths: [List<Spot>], cell_size: F64) {
   }
 }
 
+// A bar lies between two visited cells wherever the opening there is only one cell wide. So no line
+// goes through a bar, and two lines' cells never touch without one.
+fn check_bars(text: Str, picture: Str, paths: [List<Spot>]) {
+  bars = readback.bars_in(picture)
+  var line_in = Map<Square, Int>()
+  for line, path in paths {
+    for i in 1..path.size {
+      (from, to) = (inspect.square_at(path[i - 1]), inspect.square_at(path[i]))
+      expect not bars.has((from, to)) and not bars.has((to, from))
+      if from != to { line_in[to] = line }
+    }
+  }
+
+  cells = inspect.cells_of(text)
+  var narrow = List<(Square, Square)>()
+  for (x, y), line in line_in {
+    for (dx, dy) in [(1, 0), (0, 1)] {
+      gap = ((x, y), (x + dx, y + dy))
+      other = line_in.get(gap.1) else continue
+      expect other == line or bars.has(gap)
+      is_wider = [(x + dy, y + dx), (x - dy, y - dx)].any(
+        ((i, j)) => cells.has((i, j)) and cells.has((i + dx, j + dy))
+      )
+      if not is_wider { narrow.push(gap) }
+    }
+  }
+
+  expect bars.sorted() == narrow.sorted()
+}
+
 fn check_rules(text: Str, style: Style, seed: Int) {
   picture = drawn(text, style, seed, 100.0)
   paths = paths_in(picture)
@@ -69,6 +99,7 @@ fn check_rules(text: Str, style: Style, seed: Int) {
   expect marked == narrow
 
   expect circles_in(picture, "start").map(dot => dot.center) == paths.map(path => path[0])
+  check_bars(text, picture, paths)
   check_lengths(picture, paths, 100.0)
   expect between(picture, "<title>", "<").ends_with(match narrow.size {
     0 => "m"
@@ -171,4 +202,10 @@ test "lines of different lengths each state their own, at any cell size" {
   picture = drawn("++.####.+++\n".repeat(4), each(Style.all), cell_size: cell_size)
   expect paths_in(picture).size == 3
   check_lengths(picture, paths_in(picture), cell_size)
+}
+
+test "a region that curls round to touch itself has a bar there, and still one line" {
+  text = "++++++\n++++++\n++..++\n+++.++\n++++++\n...+++"
+  check_rules(text, each(Style.all), 1)
+  expect readback.bars_in(drawn(text)) == [((2, 4), (3, 4))] and paths_in(drawn(text)).size == 1
 }

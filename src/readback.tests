@@ -1,6 +1,6 @@
 // Reads a finished SVG as a viewer would, with none of the program's code. Positions are in cells.
 import vectors { vec2 }
-import ./inspect { Spot }
+import ./inspect { Spot, Square }
 
 pub fn between(text: Str, before: Str, after: Str) -> Str {
   rest = text.cut_text(before).1 else panic("no {before}")
@@ -106,8 +106,8 @@ pub fn Page.shows(self, at: Spot, reach: F64) -> Bool {
 }
 
 // Returns the cells that are shaded as part of the shape.
-pub fn shaded_cells(picture: Str) -> List<(Int, Int)> {
-  var cells = List<(Int, Int)>()
+pub fn shaded_cells(picture: Str) -> List<Square> {
+  var cells = List<Square>()
   for rectangle in attribute(between(picture, "id=\"shape\"", ">"), "d").split('M').list()[1..] {
     [x, y, width, "8", back] =
       rectangle.split_in(ascii_set(" hv")).list() else panic("{rectangle} isn't one row high")
@@ -117,4 +117,18 @@ pub fn shaded_cells(picture: Str) -> List<(Int, Int)> {
   }
 
   cells
+}
+
+// Returns the two cells that each red bar lies between, with the upper or the left one first.
+pub fn bars_in(picture: Str) -> List<(Square, Square)> {
+  elements(picture, "pinch").map(element => {
+    path = attribute(element, "d")
+    [left, top, stroke] = path.words().list() else panic("{path} isn't a bar")
+    (x, y) = inspect.square_at(spot(left.trim_prefix("M"), top))
+    match stroke {
+      "h8" => ((x, y - 1), (x, y))
+      "v8" => ((x - 1, y), (x, y))
+      else => panic("{path} isn't the side of a cell")
+    }
+  })
 }
