@@ -44,7 +44,13 @@ pub fn rounded(line: Line) -> Curve {
   }
 }
 
-pub fn Curve.start(self) -> Position { @turns[0].from }
+fn Turn.middle(self) -> Position {
+  chord = @to - @from
+  @from + chord / 2.0 - chord.perpendicular() * ((@angle / 4.0).tan() / 2.0)
+}
+
+// The line starts halfway around its first turn, since either end may be outside the corner's cell.
+pub fn Curve.start(self) -> Position { @turns[0].middle() }
 
 pub fn Curve.length(self) -> F64 {
   var length = 0.0

@@ -10,7 +10,7 @@ fn is_close(a: F64, b: F64) -> Bool { (a - b).abs() < 1e-9 }
 
 test "a lone loop becomes a circle" {
   circle = curve_through([(6, 6), (10, 6), (10, 10), (6, 10)], :large)
-  expect circle.start() == vec2(6.0, 8.0)
+  expect (circle.start() - vec2(1.0, 1.0) * (8.0 - 2.0.sqrt())).length() < 1e-9
   expect circle.turns.all(turn => is_close(turn.radius, 2.0) and is_close(turn.angle, pi / 2.0))
   expect is_close(circle.length(), 4.0 * pi)
 }

@@ -1,6 +1,6 @@
 // Draws a design as SVG. Its coordinates are the grid's units, and its size is in millimeters.
 import markup
-import ./curves { Curve, Position }
+import ./curves { Curve, Position, Turn }
 import ./design { Design }
 import ./grid { cell_units }
 import ./mask { Cell, Mask, Pinch }
@@ -50,15 +50,21 @@ fn shape_path(mask: Mask) -> Text {
   path
 }
 
+// Follows the turn as far as `end`.
+fn add_arc(edit path: Text, turn: Turn, end: Position) {
+  radius = number(turn.radius)
+  path.add(" A{radius} {radius} 0 0 {if turn.angle > 0.0 { 1 } else { 0 }} {pair(end)}")
+}
+
 fn curve_path(curve: Curve) -> Text {
-  var path = "M{pair(curve.start())}", at = curve.start()
-  for turn in curve.turns {
-    if (turn.from - at).length() > 1e-6 { path.add(" L{pair(turn.from)}") }
-    radius = number(turn.radius)
-    path.add(" A{radius} {radius} 0 0 {if turn.angle > 0.0 { 1 } else { 0 }} {pair(turn.to)}")
-    at = turn.to
+  var path = "M{pair(curve.start())}"
+  for i, turn in curve.turns {
+    add_arc(edit path, turn, turn.to)
+    next = curve.turns[(i + 1) % curve.turns.size]
+    if (next.from - turn.to).length() > 1e-6 { path.add(" L{pair(next.from)}") }
   }
 
+  add_arc(edit path, curve.turns[0], curve.start())
   path.add(" Z")
   path
 }

@@ -1,4 +1,5 @@
 // These read the finished SVG back, and judge what it really draws.
+import math { tau }
 import vectors { vec2 }
 import ./inspect { Side, Spot, Square }
 import ./readback { attribute, between, circles_in, elements, paths_in, spot }
@@ -83,6 +84,17 @@ fn check_bars(text: Str, picture: Str, paths: [List<Spot>]) {
   expect bars.sorted() == narrow.sorted()
 }
 
+// Each line starts at its dot, in the first cell of its region's top row, and runs clockwise.
+fn check_starts(picture: Str, paths: [List<Spot>], regions: [Set<Square>]) {
+  starts = paths.map(path => path[0])
+  expect circles_in(picture, "start").map(dot => dot.center) == starts
+  expect circles_in(picture, "halo").map(halo => halo.center) == starts
+
+  first_cells = regions.filter_map(region => region.keys().min_by(((x, y)) => (y, x)))
+  expect starts.map(start => inspect.square_at(start)).sorted() == first_cells.sorted()
+  expect paths.all(path => (inspect.bends_of(path).sum() - tau).abs() < 1e-6)
+}
+
 fn check_rules(text: Str, style: Style, seed: Int) {
   picture = drawn(text, style, seed, 100.0)
   paths = paths_in(picture)
@@ -98,7 +110,7 @@ fn check_rules(text: Str, style: Style, seed: Int) {
 
   expect marked == narrow
 
-  expect circles_in(picture, "start").map(dot => dot.center) == paths.map(path => path[0])
+  check_starts(picture, paths, regions)
   check_bars(text, picture, paths)
   check_lengths(picture, paths, 100.0)
   expect between(picture, "<title>", "<").ends_with(match narrow.size {
