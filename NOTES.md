@@ -17,7 +17,8 @@
 6. The length that I'm told is the length that's drawn, and the starting point is where the line starts.
 
 ## Other rules
-- A run never writes its picture over its own mask.
+- A run never writes its picture over its own mask, even by a link or as `- -o mask < mask`. Text
+  from a pipe has no file that the run could know of.
 - Tight turns reach half a cell beyond a dark cell, so a single dark cell still shows, but a light
   stripe that's one cell wide between dark cells doesn't.
 - Cells that touch only at a corner aren't connected.

@@ -36,6 +36,15 @@ fn read_mask(file: Path?, out: Path?) -> mask.Mask {
     fail OverwritesMask {}
   }
 
+  // Standard input may be the output's file too, as in `oneline - -o mask < mask`.
+  if file is none and out is some(target) and io.open_stdin() is some(input) {
+    if io.stat(target) is some(existing) and existing.is_same_file(input.stat()) {
+      fail OverwritesMask {}
+    }
+
+    return mask.parse(input.read_all())
+  }
+
   mask.parse(io.reader_or_stdin(file).read_all())
 }
 

@@ -26,8 +26,22 @@ expect_text err '1 cell unfilled'
 expect_exit 0 "$PROGRAM" - < mask
 cmp out picture.svg
 
-expect_exit 2 "$PROGRAM" mask -o mask
-expect_text err 'overwrite'
+expect_exit 0 "$PROGRAM" - -o redirected.svg < mask
+cmp redirected.svg picture.svg
+cat mask | expect_exit 0 "$PROGRAM" - -o piped.svg
+cmp piped.svg picture.svg
+expect_exit 3 "$PROGRAM" - -o nowhere/picture.svg < mask
+
+cp mask original
+ln mask hard-link
+ln -s mask soft-link
+for name in mask hard-link soft-link; do
+  expect_exit 2 "$PROGRAM" mask -o "$name"
+  expect_text err 'overwrite'
+  expect_exit 2 "$PROGRAM" - -o "$name" < mask
+  expect_text err 'overwrite'
+  cmp mask original
+done
 
 expect_exit 2 "$PROGRAM" missing
 expect_text err 'no such file or folder'
