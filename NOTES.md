@@ -21,6 +21,8 @@
   from a pipe has no file that the run could know of.
 - Tight turns reach half a cell beyond a dark cell, so a single dark cell still shows, but a light
   stripe that's one cell wide between dark cells doesn't.
+- No turn in a dark zone has a radius over 5/16 of a cell. None in a light zone has one under 1/4,
+  except next to a dark zone or at a slanting neck, where there's no room for more.
 - Cells that touch only at a corner aren't connected.
 - A mask with no cells is refused. One whose cells are all too narrow is drawn with no line, and the
   run succeeds.

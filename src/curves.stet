@@ -23,12 +23,15 @@ fn turn_at(before: Corner, corner: Corner, after: Corner) -> Turn {
   incoming = tip - position(before)
   outgoing = position(after) - tip
   room = min(incoming.length(), outgoing.length()) / 2.0
-  sweep = min(room, max_sweep * F64(corner.scale.radius))
   angle = incoming.cross(outgoing).atan2(incoming.dot(outgoing))
+
+  // A gentle turn begins later, so that it's no wider than a right angle of the same scale.
+  sweep_per_radius = (angle.abs() / 2.0).tan()
+  sweep = min(room, max_sweep * F64(corner.scale.radius) * min(sweep_per_radius, 1.0))
   Turn {
     from: tip - incoming * (sweep / incoming.length()),
     to: tip + outgoing * (sweep / outgoing.length()),
-    radius: sweep / (angle.abs() / 2.0).tan(),
+    radius: sweep / sweep_per_radius,
     angle,
   }
 }

@@ -95,6 +95,56 @@ fn check_starts(picture: Str, paths: [List<Spot>], regions: [Set<Square>]) {
   expect paths.all(path => (inspect.bends_of(path).sum() - tau).abs() < 1e-6)
 }
 
+// Returns the crossing of the grid that's nearest to this spot.
+fn crossing_near(at: Spot) -> Square { inspect.square_at(at + vec2(0.5, 0.5)) }
+
+// Judges the square around each crossing, which is dark if any cell that meets there is.
+fn check_tones(text: Str, picture: Str, paths: [List<Spot>]) {
+  var dark = Set<Square>(), lengths = Map<Square, F64>()
+  for (x, y) in inspect.cells_of(text.replace("+", ".")) {
+    dark.extend([(x, y), (x + 1, y), (x, y + 1), (x + 1, y + 1)])
+  }
+
+  for path in paths {
+    for i in 1..path.size {
+      square = crossing_near(path[i].mix(path[i - 1], 0.5))
+      lengths.get_or_insert(square, 0.0) += (path[i] - path[i - 1]).length()
+    }
+  }
+
+  // A dark square holds four passes, which rounding can shorten to about 3 cells. A light one holds
+  // two, which splices can stretch to about 2.7. One with no block is only clipped by a slanting
+  // neck.
+  cells = inspect.cells_of(text)
+  for (x, y), length in lengths {
+    expect (length > 2.85) == (dark.has((x, y)) and has_block(cells, x, y))
+  }
+
+  // No turn in a dark square has a radius over 5/16 of a cell. None in a light square has one under
+  // 1/4, unless the line leaves by a slanting neck or for a dark square.
+  for arc in readback.arcs_in(picture) {
+    (x, y) = crossing_near(arc.middle)
+    if dark.has((x, y)) {
+      expect arc.radius <= 5.0 / 16.0
+    } else if arc.radius < 1.0 / 4.0 {
+      expect has_slanting_neck(cells, x, y)
+        or [(x - 1, y), (x + 1, y), (x, y - 1), (x, y + 1)].any(beside => dark.has(beside))
+    }
+  }
+}
+
+// Whether the block at this crossing shares one cell with another, and the shape is narrowed from
+// both sides there.
+fn has_slanting_neck(cells: Set<Square>, x: Int, y: Int) -> Bool {
+  [(x - 1, y - 1), (x + 1, y - 1), (x - 1, y + 1), (x + 1, y + 1)].any(
+    ((i, j)) => has_block(cells, i, j) and not has_block(cells, i, y) and not has_block(cells, x, j)
+  )
+}
+
+fn has_block(cells: Set<Square>, x: Int, y: Int) -> Bool {
+  [(x - 1, y - 1), (x, y - 1), (x - 1, y), (x, y)].all(cell => cells.has(cell))
+}
+
 fn check_rules(text: Str, style: Style, seed: Int) {
   picture = drawn(text, style, seed, 100.0)
   paths = paths_in(picture)
@@ -112,6 +162,7 @@ fn check_rules(text: Str, style: Style, seed: Int) {
 
   check_starts(picture, paths, regions)
   check_bars(text, picture, paths)
+  check_tones(text, picture, paths)
   check_lengths(picture, paths, 100.0)
   expect between(picture, "<title>", "<").ends_with(match narrow.size {
     0 => "m"
@@ -178,6 +229,24 @@ test "a dark zone gets about twice as much line as a light one" {
   expect 1.8 < dark / light < 2.2
 }
 
+// The radius of the picture's turns, averaged over all of the turning that they do.
+fn mean_radius(picture: Str) -> F64 {
+  arcs = readback.arcs_in(picture)
+  arcs.sum(arc => arc.radius * arc.angle) / arcs.sum(arc => arc.angle)
+}
+
+test "any shape turns more tightly dark than light" (
+  width: Side,
+  height: Side,
+  style: Style,
+  seed: u32,
+) {
+  text = inspect.random_mask(width, height, seed)
+  if inspect.regions_of(text).is_empty() { return }
+  expect mean_radius(drawn(text.replace("+", "#"), style, seed))
+    < mean_radius(drawn(text.replace("#", "+"), style, seed))
+}
+
 test "the cell size sets the page's size and the length" {
   picture = drawn("++\n++", cell_size: 20.0)
   expect picture.contains("width=\"360mm\"") and picture.contains("viewBox=\"-8 -8 144 ")
@@ -220,4 +289,9 @@ test "a region that curls round to touch itself has a bar there, and still one l
   text = "++++++\n++++++\n++..++\n+++.++\n++++++\n...+++"
   check_rules(text, each(Style.all), 1)
   expect readback.bars_in(drawn(text)) == [((2, 4), (3, 4))] and paths_in(drawn(text)).size == 1
+}
+
+test "a dark line's gentle turns are tight too" {
+  check_rules("#++++.\n++++++\n+.+.++", each(Style.all), each(0..10))
+  expect mean_radius(drawn("##\n###\n.##", seed: 34)) < mean_radius(drawn("++\n+++\n.++", seed: 34))
 }

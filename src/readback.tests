@@ -15,8 +15,10 @@ pub fn float(word: Str) -> F64 { word.to_float() else panic("{word} isn't a numb
 
 pub fn spot(x: Str, y: Str) -> Spot { vec2(float(x), float(y)) / 8.0 }
 
+pub data Arc { middle: Spot, radius: F64, angle: F64 }
+
 // Follows the shorter arc to `end`, as SVG defines it.
-fn go_around(edit path: List<Spot>, end: Spot, radius: F64, is_clockwise: Bool) {
+fn go_around(edit path: List<Spot>, end: Spot, radius: F64, is_clockwise: Bool) -> Arc {
   start = path[path.size - 1]
   chord = end - start
   side = if is_clockwise { 1.0 } else { -1.0 }
@@ -29,12 +31,21 @@ fn go_around(edit path: List<Spot>, end: Spot, radius: F64, is_clockwise: Bool) 
   }
 
   path.push(end)
+  half = side * angle / 2.0
+  Arc { middle: center + (start - center).rotate(vec2(half.cos(), half.sin())), radius, angle }
 }
 
-pub fn paths_in(picture: Str) -> List<List<Spot>> {
+data Stroke { path: List<Spot>, arcs: List<Arc> }
+
+pub fn paths_in(picture: Str) -> List<List<Spot>> { strokes_in(picture).map(stroke => stroke.path) }
+
+pub fn arcs_in(picture: Str) -> List<Arc> { strokes_in(picture).flat_map(stroke => stroke.arcs) }
+
+fn strokes_in(picture: Str) -> List<Stroke> {
   elements(picture, "line").map(element => {
     words = between(element, " d=\"", "\"").words().list()
     var path: List<Spot> = [spot(words[0].trim_prefix("M"), words[1])], at = 2
+    var arcs = List<Arc>()
     while at < words.size {
       match words[at..] {
         ["Z"] => {
@@ -46,14 +57,14 @@ pub fn paths_in(picture: Str) -> List<List<Spot>> {
           at += 2
         }
         [first, radius, "0", "0", sweep, x, y, ..] if first == "A{radius}" => {
-          go_around(edit path, spot(x, y), float(radius) / 8.0, sweep == "1")
+          arcs.push(go_around(edit path, spot(x, y), float(radius) / 8.0, sweep == "1"))
           at += 7
         }
         else => panic("unexpected {words[at]}")
       }
     }
 
-    path
+    Stroke { path, arcs }
   })
 }
 
