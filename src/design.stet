@@ -12,7 +12,7 @@ pub data Design { curves: List<Curve>, unfilled: List<Cell>, pinches: List<Pinch
 pub fn fill(mask: Mask, style: Style, seed: Int) -> Design {
   placed = loops.place(mask)
   choices = splices.possible(placed)
-  chosen = splices.spanning_trees(placed.size, choices, styles.costs(style, seed, placed, choices))
+  chosen = splices.spanning_trees(choices, styles.costs(style, seed, placed, choices))
   Design {
     curves: lines.follow(placed, chosen).map(line => curves.rounded(line)),
     unfilled: mask.unfilled_cells(),

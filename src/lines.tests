@@ -9,7 +9,7 @@ fn lines_in(text: Str, seed: u32 = 0) -> List<Line> {
   choices = splices.possible(placed)
   var rng = random.new(seed)
   costs = List.filled_by(choices.size, _ => u32(rng.below(100)))
-  follow(placed, splices.spanning_trees(placed.size, choices, costs))
+  follow(placed, splices.spanning_trees(choices, costs))
 }
 
 fn corners_in(text: Str) -> List<List<(Int, Int)>> {

@@ -72,13 +72,45 @@ pub fn possible(loops: [Loop]) -> List<Splice> {
   found
 }
 
-// Returns the cheapest splices that join each region's loops. They form a tree, because a splice
-// between two loops that were already joined would cut their line in two.
-pub fn spanning_trees(loop_count: Size, choices: [Splice], costs: [u32]) -> List<Splice> {
+// The first of the loops that these splices join to this one, directly or through others.
+pub spec fn tree_of(joins: [Splice], index: Int) -> Int {
+  last = joins.last() else return index
+  earlier = joins[..joins.size - 1]
+  (from, to) = (tree_of(earlier, last.from), tree_of(earlier, last.to))
+  own = tree_of(earlier, index)
+  if own == from or own == to { min(from, to) } else { own }
+}
+
+// Whether each splice joins two loops that the ones before it hadn't joined.
+pub spec fn is_forest(joins: [Splice]) -> Bool {
+  last = joins.last() else return true
+  earlier = joins[..joins.size - 1]
+  is_forest(earlier) and tree_of(earlier, last.from) != tree_of(earlier, last.to)
+}
+
+// Returns the cheapest splices that join each region's loops, by Kruskal's algorithm. They form a
+// tree, because a splice between two loops that were already joined would cut their line in two.
+// The graph library's own version gives the same tree, but doesn't claim that it is one.
+pub fn spanning_trees(choices: [Splice], costs: [u32]) -> List<Splice> {
   require costs.size == choices.size
 
-  edges: List<(Int, Int)> = choices.map(splice => (Int(splice.from), Int(splice.to)))
-  network = graph.Network.from_edges(loop_count, edges)
-    else panic("a mask that fits in memory has under 2^30 splices")
-  network.minimum_spanning_tree(costs).map(edge => choices[edge])
+  claim every splice in result { choices.has(splice) }
+  claim is_forest(result)
+  claim every splice in choices { tree_of(result, splice.from) == tree_of(result, splice.to) }
+
+  var order = List.filled_by(choices.size, index => index)
+  order.sort_by_int(index => Int(costs[index]))
+  var trees = graph.UnionFind(), chosen = List<Splice>()
+  for done, index in order {
+    invariant every i: Size { trees.smallest_in_set(i) == tree_of(chosen, i) }
+    invariant is_forest(chosen)
+    invariant every i in order[..done] {
+      tree_of(chosen, choices[i].from) == tree_of(chosen, choices[i].to)
+    }
+
+    splice = choices[index]
+    if trees.union(splice.from, splice.to) { chosen.push(splice) }
+  }
+
+  chosen
 }

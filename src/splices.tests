@@ -28,6 +28,6 @@ test "nothing is spliced through a gap that's one cell wide" {
 test "the tree leaves out the dearest splice of a ring" {
   choices = possible(loops.place(mask.parse("+++\n+++\n+++")))
   dearest = each(0..4)
-  chosen = spanning_trees(4, choices, List.filled_by(4, i => if i == dearest { u32(9) } else { 1 }))
+  chosen = spanning_trees(choices, List.filled_by(4, i => if i == dearest { u32(9) } else { 1 }))
   expect chosen.size == 3 and not chosen.has(choices[dearest])
 }

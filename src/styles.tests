@@ -4,7 +4,7 @@ import ./mask
 fn tree(text: Str, style: Style, seed: Int) -> List<(Point, Point)> {
   placed = loops.place(mask.parse(text))
   choices = splices.possible(placed)
-  splices.spanning_trees(placed.size, choices, costs(style, seed, placed, choices))
+  splices.spanning_trees(choices, costs(style, seed, placed, choices))
     .map(splice => (placed[splice.from].center, placed[splice.to].center))
 }
 
