@@ -72,6 +72,11 @@ pub spec fn is_in_shape(mask: Mask, x: Int, y: Int) -> Bool {
   0 <= y < mask.rows.size and 0 <= x < mask.rows[y].size and mask.rows[y][x] != :outside
 }
 
+// Whether the 2 by 2 block of cells around crossing (x, y) is in the shape.
+pub spec fn has_block(mask: Mask, x: Int, y: Int) -> Bool {
+  is_in_shape(mask, x, y) and is_in_block(mask, x, y, -1, -1)
+}
+
 // Whether the cell is in a corner of a 2 by 2 block of the shape, which reaches out by (dx, dy).
 spec fn is_in_block(mask: Mask, x: Int, y: Int, dx: Int, dy: Int) -> Bool {
   is_in_shape(mask, x + dx, y)
