@@ -1,13 +1,40 @@
 // Finds where neighboring loops can be spliced, and picks enough of those places to join them all.
+part proofs/splices
+
 import graph
 import ./grid { Direction, Point }
-import ./loops { Loop, Scale }
+import ./loops { Loop, Scale, holds, is_taken, is_tiled }
 
 // `from` and `to` are positions in the list of loops, and `to` lies in `direction` from `from`.
 pub data Splice { from: Size, to: Size, direction: Direction }
 
+// Whether nothing lies to either side of this corner of the loop's plot.
+pub spec fn is_bare(loops: [Loop], item: Loop, corner: Direction) -> Bool {
+  x = item.center.x + corner.dx * item.scale.reach
+  y = item.center.y + corner.dy * item.scale.reach
+  not is_taken(loops, x + corner.dx, y - corner.dy)
+    and not is_taken(loops, x - corner.dx, y + corner.dy)
+}
+
+// Whether b's plot touches a's in this direction. Side by side, the two scales are off center.
+pub spec fn faces(a: Loop, direction: Direction, b: Loop) -> Bool {
+  gap = a.scale.reach + b.scale.reach
+  shift = if direction.is_diagonal() or a.scale == b.scale { 0 } else { 2 }
+  b.center.x == a.center.x + direction.dx * gap + direction.dy * shift
+    and b.center.y == a.center.y + direction.dy * gap - direction.dx * shift
+}
+
+pub spec fn can_splice(loops: [Loop], from: Size, direction: Direction, to: Size) -> Bool {
+  from < loops.size
+    and to < loops.size
+    and faces(loops[from], direction, loops[to])
+    and (not direction.is_diagonal() or is_bare(loops, loops[from], direction))
+}
+
 // Finds loops by where they are.
 type Plots { loops: [Loop], by_center: Map<Point, Size> }
+  claim every center, index in @by_center { index < @loops.size and @loops[index].center == center }
+  claim every item in @loops { @by_center.has(item.center) }
 
 fn Plots.new(loops: [Loop]) -> Plots {
   var by_center = Map<Point, Size>()
@@ -17,6 +44,13 @@ fn Plots.new(loops: [Loop]) -> Plots {
 
 // Returns the loop whose plot holds this point, which mustn't be on a plot's border.
 fn Plots.owner(self, point: Point) -> Size? {
+  claim if is_tiled(@loops) {
+    match result {
+      some(index) => index < @loops.size and holds(@loops[index], point.x, point.y)
+      none => not is_taken(@loops, point.x, point.y)
+    }
+  }
+
   large = Scale.large.reach
   small = Scale.small.reach
   crossing = Point {
@@ -49,6 +83,12 @@ fn Plots.across_corner(self, index: Size, corner: Direction) -> Size? {
 }
 
 fn Plots.neighbor(self, index: Size, direction: Direction) -> Size? {
+  claim if is_tiled(@loops) {
+    every other: Size {
+      (result == other) == looks_at(@loops, index, direction, other)
+    }
+  }
+
   if direction.is_diagonal() {
     @across_corner(index, direction)
   } else {
@@ -56,11 +96,28 @@ fn Plots.neighbor(self, index: Size, direction: Direction) -> Size? {
   }
 }
 
+// Whether the list has every possible splice that goes east or south from the first `count` loops.
+spec fn has_splices_up_to(loops: [Loop], found: [Splice], count: Int) -> Bool {
+  every from: Size, direction: Direction, to: Size {
+    if from < count and 2 <= Int(direction) < 6 and can_splice(loops, from, direction, to) {
+      found.has(Splice { from, to, direction })
+    }
+  }
+}
+
 // Returns every possible splice once. No two of them use the same side or corner of a loop.
 pub fn possible(loops: [Loop]) -> List<Splice> {
+  claim if is_tiled(loops) {
+    every splice in result { can_splice(loops, splice.from, splice.direction, splice.to) }
+  }
+
+  claim if is_tiled(loops) { has_splices_up_to(loops, result, loops.size) }
+
   plots = Plots(loops)
   var found = List<Splice>()
   for from in 0..loops.size {
+    invariant if is_tiled(loops) { has_splices_up_to(loops, found, from) }
+
     for direction in [Direction.east, :south_east, :south, :south_west] {
       to = plots.neighbor(from, direction) else continue
       if plots.neighbor(to, direction.opposite()) == from {

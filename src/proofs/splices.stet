@@ -1,0 +1,25 @@
+// Why two loops can be spliced just when each is the other's neighbor.
+part of splices
+
+// Whether loop `to` holds the point where loop `from` looks for its neighbor.
+spec fn looks_at(loops: [Loop], from: Size, direction: Direction, to: Size) -> Bool {
+  if from >= loops.size or to >= loops.size { return false }
+  item = loops[from]
+  x = item.center.x + direction.dx * (item.scale.reach + 1)
+  y = item.center.y + direction.dy * (item.scale.reach + 1)
+  if direction.is_diagonal() {
+    holds(loops[to], x, y) and is_bare(loops, item, direction)
+  } else {
+    holds(loops[to], x + direction.dy, y - direction.dx)
+  }
+}
+
+proof fn neighbors_agree(loops: [Loop], from: Size, direction: Direction, to: Size) {
+  about can_splice(loops, from, direction, to)
+  claim if is_tiled(loops) {
+    can_splice(loops, from, direction, to)
+      == (looks_at(loops, from, direction, to) and looks_at(loops, to, direction.opposite(), from))
+  } by {
+    cases direction
+  }
+}
