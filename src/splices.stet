@@ -97,7 +97,7 @@ fn Plots.neighbor(self, index: Size, direction: Direction) -> Size? {
 }
 
 // Whether the list has every possible splice that goes east or south from the first `count` loops.
-spec fn has_splices_up_to(loops: [Loop], found: [Splice], count: Int) -> Bool {
+pub spec fn has_splices_up_to(loops: [Loop], found: [Splice], count: Int) -> Bool {
   every from: Size, direction: Direction, to: Size {
     if from < count and 2 <= Int(direction) < 6 and can_splice(loops, from, direction, to) {
       found.has(Splice { from, to, direction })
@@ -143,6 +143,13 @@ pub spec fn is_forest(joins: [Splice]) -> Bool {
   last = joins.last() else return true
   earlier = joins[..joins.size - 1]
   is_forest(earlier) and tree_of(earlier, last.from) != tree_of(earlier, last.to)
+}
+
+// Whether any two loops that could be spliced are in the same tree.
+pub spec fn spans(loops: [Loop], joins: [Splice]) -> Bool {
+  every from: Size, direction: Direction, to: Size {
+    if can_splice(loops, from, direction, to) { tree_of(joins, from) == tree_of(joins, to) }
+  }
 }
 
 // Returns the cheapest splices that join each region's loops, by Kruskal's algorithm. They form a
