@@ -1,7 +1,9 @@
 // Follows spliced loops, to turn each tree of them into one closed line.
+part proofs/tours
+
 import ./grid { Direction, Point }
-import ./loops { Loop, Scale }
-import ./splices { Splice }
+import ./loops { Loop, Scale, is_tiled }
+import ./splices { Splice, can_splice, is_forest, tree_of }
 
 // `scale` is that of the loop that the corner came from.
 pub data Corner { point: Point, scale: Scale }
@@ -9,13 +11,27 @@ pub data Corner { point: Point, scale: Scale }
 // A closed line with sharp corners. It runs clockwise, and turns at every corner.
 pub data Line { corners: List<Corner> }
 
+// One side or corner of a loop.
+data Place { at: Size, direction: Direction }
+
+// Whether the splices are possible ones, which join loops that don't overlap into trees.
+pub spec fn is_sound(loops: [Loop], chosen: [Splice]) -> Bool {
+  is_tiled(loops)
+    and is_forest(chosen)
+    and every splice in chosen { can_splice(loops, splice.from, splice.direction, splice.to) }
+}
+
 // For each side and corner of a loop, the loop that it's spliced to.
 type Exits = [u32?; 8]
 
 fn exits_of(loop_count: Size, chosen: [Splice]) -> List<Exits> {
+  claim result.size == loop_count and lists_exits(result, chosen)
+
   no_exits: Exits = [none; 8]
   var exits = List.filled(loop_count, no_exits)
-  for splice in chosen {
+  for done, splice in chosen {
+    invariant lists_exits(exits, chosen[..done])
+
     exits[splice.from][Int(splice.direction)] = u32(splice.to)
     exits[splice.to][Int(splice.direction.opposite())] = u32(splice.from)
   }
@@ -42,35 +58,68 @@ fn extend(edit corners: List<Corner>, corner: Corner) {
   corners.push(corner)
 }
 
+// Adds the points that this place gives the line, and returns the place that comes next.
+fn advance(loops: [Loop], exits: [Exits], place: Place, edit corners: List<Corner>) -> Place {
+  Place { at, direction } = place
+  next = exits[at][Int(direction)] else {
+    if direction.is_diagonal() { extend(edit corners, point_on(loops[at], direction)) }
+    return Place { at, direction: direction.turned(1) }
+  }
+
+  onward = direction.opposite().turned(1)
+
+  // A splice at a side just leaves that side out. One at a corner cuts both corners off.
+  if direction.is_diagonal() {
+    extend(edit corners, point_on(loops[at], direction.turned(-1)))
+    extend(edit corners, point_on(loops[next], onward))
+  } else if loops[at].scale == :small and loops[next].scale == :large {
+    // The splice takes only the half of the long side that faces the small loop. Heading
+    // straight for the far corner would make a spike.
+    extend(edit corners, point_on(loops[next], direction.opposite()))
+  }
+
+  Place { at: next, direction: onward }
+}
+
 // Goes clockwise around a loop, and takes every splice that it meets, like someone who walks a maze
 // with one hand on the wall. In a tree, that passes every loop before it comes back to the start.
 //
 // `first` has to be the tree's top left loop, so that the line starts at a corner.
-fn walk(loops: [Loop], exits: [Exits], first: Size, edit is_visited: List<Bool>) -> Line {
-  var corners = List<Corner>(), at = first, direction = Direction.north_west
+fn walk(
+  loops: [Loop],
+  chosen: ProofOnly<List<Splice>>,
+  exits: [Exits],
+  first: Size,
+  edit is_visited: List<Bool>,
+) -> Line {
+  proved require is_sound(loops, chosen), exits.size == loops.size, lists_exits(exits, chosen)
+  proved require first < loops.size, is_visited.size == loops.size
+
+  claim terminates
+  claim is_visited.size == loops.size and every i in 0..loops.size {
+    is_visited[i] == ((old is_visited)[i] or tree_of(chosen, i) == tree_of(chosen, first))
+  }
+
+  start = Place { at: first, direction: :north_west }
+  var corners = List<Corner>(), place = start
+  spec var passed = List<Place>()
   loop {
-    is_visited[at] = true
-    if exits[at][Int(direction)] is some(next) {
-      onward = direction.opposite().turned(1)
-
-      // A splice at a side just leaves that side out. One at a corner cuts both corners off.
-      if direction.is_diagonal() {
-        extend(edit corners, point_on(loops[at], direction.turned(-1)))
-        extend(edit corners, point_on(loops[next], onward))
-      } else if loops[at].scale == :small and loops[next].scale == :large {
-        // The splice takes only the half of the long side that faces the small loop. Heading
-        // straight for the far corner would make a spike.
-        extend(edit corners, point_on(loops[next], direction.opposite()))
-      }
-
-      at = next
-      direction = onward
-    } else {
-      if direction.is_diagonal() { extend(edit corners, point_on(loops[at], direction)) }
-      direction = direction.turned(1)
+    decreases 8 * loops.size - passed.size
+    invariant passed.size <= 8 * loops.size, place.at < loops.size
+    invariant is_route(chosen, start, passed, place), not passed.has(place)
+    invariant is_visited.size == loops.size and every i in 0..loops.size {
+      is_visited[i] == ((old is_visited)[i] or any earlier in passed { earlier.at == i })
     }
 
-    if at == first and direction == :north_west { break }
+    is_visited[place.at] = true
+    spec passed += [place]
+    place = advance(loops, exits, place, edit corners)
+    proof route_tours_its_tree(loops, chosen, start, passed, place)
+    if place == start { break }
+  }
+
+  prove every i in 0..loops.size {
+    passed.has(Place { at: i, direction: :north }) == (tree_of(chosen, i) == tree_of(chosen, first))
   }
 
   // Going on to the start drops a last point at which the line doesn't turn.
@@ -81,10 +130,16 @@ fn walk(loops: [Loop], exits: [Exits], first: Size, edit is_visited: List<Bool>)
 
 // Returns a line for each tree of splices. The loops are in the order that `loops.place` gives.
 pub fn follow(loops: [Loop], chosen: [Splice]) -> List<Line> {
+  proved require is_sound(loops, chosen)
+
+  claim terminates
+
   exits = exits_of(loops.size, chosen)
   var found = List<Line>(), is_visited = List.filled(loops.size, false)
   for first in 0..loops.size {
-    if not is_visited[first] { found.push(walk(loops, exits, first, edit is_visited)) }
+    if not is_visited[first] {
+      found.push(walk(loops, proof_only(chosen), exits, first, edit is_visited))
+    }
   }
 
   found

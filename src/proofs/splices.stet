@@ -23,3 +23,18 @@ proof fn neighbors_agree(loops: [Loop], from: Size, direction: Direction, to: Si
     cases direction
   }
 }
+
+pub proof fn goes_both_ways(loops: [Loop], from: Size, direction: Direction, to: Size) {
+  claim can_splice(loops, from, direction, to)
+      == can_splice(loops, to, direction.opposite(), from) by {
+    cases direction
+  }
+}
+
+pub proof fn has_one_neighbor(loops: [Loop], from: Size, direction: Direction, to: Size) {
+  require is_tiled(loops), can_splice(loops, from, direction, to)
+
+  claim every other: Size {
+    if can_splice(loops, from, direction, other) { other == to }
+  }
+}
