@@ -1,9 +1,10 @@
 // Follows spliced loops, to turn each tree of them into one closed line.
-part proofs/tours
+part proofs/lanes, proofs/tours
 
 import ./grid { Direction, Point }
-import ./loops { Loop, Scale, is_tiled }
-import ./splices { Splice, can_splice, is_forest, tree_of }
+import ./loops { Loop, Scale, holds, is_aligned, is_taken, is_tiled }
+import ./splices { Splice, can_splice, faces, is_forest, tree_of }
+import ./stretches { Node, Spot, is_along, is_on }
 
 // `scale` is that of the loop that the corner came from.
 pub data Corner { point: Point, scale: Scale }
