@@ -1,16 +1,31 @@
 // Follows spliced loops, to turn each tree of them into one closed line.
-part proofs/lanes, proofs/tours
+part proofs/lanes, proofs/tours, proofs/tracing
 
 import ./grid { Direction, Point }
 import ./loops { Loop, Scale, holds, is_aligned, is_taken, is_tiled }
 import ./splices { Splice, can_splice, faces, is_forest, tree_of }
-import ./stretches { Node, Spot, is_along, is_on }
+import ./stretches { Node, Spot, are_in_line, is_along, is_on, node }
 
 // `scale` is that of the loop that the corner came from.
 pub data Corner { point: Point, scale: Scale }
 
 // A closed line with sharp corners. It runs clockwise, and turns at every corner.
 pub data Line { corners: List<Corner> }
+
+// How many times the line passes the spot.
+pub spec fn Line.passes(self, spot: Spot) -> Int {
+  first = @corners.first() else return 0
+  passes_on_way(@corners, node(first.point), spot)
+}
+
+// The same, for a path through these corners to `end`.
+spec fn passes_on_way(corners: [Corner], end: Node, spot: Spot) -> Int {
+  claim result >= 0
+
+  last = corners.last() else return 0
+  earlier = passes_on_way(corners[..corners.size - 1], node(last.point), spot)
+  if is_on(spot, node(last.point), end) { earlier + 1 } else { earlier }
+}
 
 // One side or corner of a loop.
 data Place { at: Size, direction: Direction }
@@ -47,11 +62,21 @@ fn point_on(item: Loop, direction: Direction) -> Corner {
 
 // Adds a point, in place of the last one if the line doesn't turn there.
 fn extend(edit corners: List<Corner>, corner: Corner) {
+  proved require every spot: Spot { passes_on_way(corners, node(corner.point), spot) <= 1 }
+
+  claim corners.size >= min(old corners.size + 1, 2) and corners.last() == corner
+  claim corners[0] == ((old corners).first() else corner)
+  claim every spot: Spot {
+    passes_on_way(corners[..corners.size - 1], node(corner.point), spot)
+      == passes_on_way(old corners, node(corner.point), spot)
+  }
+
   if corners.size >= 2 {
     before = corners[corners.size - 2].point
     last = corners[corners.size - 1].point
     next = corner.point
     if (last.x - before.x) * (next.y - last.y) == (last.y - before.y) * (next.x - last.x) {
+      proof last_corner_can_go(corners, node(next))
       _ = corners.pop()
     }
   }
@@ -60,7 +85,24 @@ fn extend(edit corners: List<Corner>, corner: Corner) {
 }
 
 // Adds the points that this place gives the line, and returns the place that comes next.
-fn advance(loops: [Loop], exits: [Exits], place: Place, edit corners: List<Corner>) -> Place {
+fn advance(
+  loops: [Loop],
+  chosen: ProofOnly<List<Splice>>,
+  exits: [Exits],
+  place: Place,
+  edit corners: List<Corner>,
+) -> Place {
+  proved require is_sound(loops, chosen), exits.size == loops.size, lists_exits(exits, chosen)
+  proved require is_ready(loops, chosen, corners, place)
+  proved require every spot: Spot { passes_after(loops, chosen, corners, place, spot) <= 1 }
+
+  claim result == next_place(chosen, place), is_ready(loops, chosen, corners, result)
+  claim corners.size > 0 and node(corners[0].point) == origin(loops, chosen, old corners, place)
+  claim every spot: Spot {
+    passes_on_way(corners, start_of(loops, chosen, result), spot)
+      == passes_after(loops, chosen, old corners, place, spot)
+  }
+
   Place { at, direction } = place
   next = exits[at][Int(direction)] else {
     if direction.is_diagonal() { extend(edit corners, point_on(loops[at], direction)) }
@@ -68,6 +110,7 @@ fn advance(loops: [Loop], exits: [Exits], place: Place, edit corners: List<Corne
   }
 
   onward = direction.opposite().turned(1)
+  proof exit_leads_back(loops, chosen, place)
 
   // A splice at a side just leaves that side out. One at a corner cuts both corners off.
   if direction.is_diagonal() {
@@ -97,6 +140,7 @@ fn walk(
   proved require first < loops.size, is_visited.size == loops.size
 
   claim terminates
+  claim traces(result, loops, chosen, first)
   claim is_visited.size == loops.size and every i in 0..loops.size {
     is_visited[i] == ((old is_visited)[i] or tree_of(chosen, i) == tree_of(chosen, first))
   }
@@ -112,9 +156,14 @@ fn walk(
       is_visited[i] == ((old is_visited)[i] or any earlier in passed { earlier.at == i })
     }
 
+    invariant is_ready(loops, chosen, corners, place)
+    invariant origin(loops, chosen, corners, place) == start_of(loops, chosen, start)
+    invariant draws(loops, chosen, corners, passed, place)
+
     is_visited[place.at] = true
+    proof new_piece_is_clear(loops, chosen, corners, passed, place)
     spec passed += [place]
-    place = advance(loops, exits, place, edit corners)
+    place = advance(loops, chosen, exits, place, edit corners)
     proof route_tours_its_tree(loops, chosen, start, passed, place)
     if place == start { break }
   }
@@ -134,10 +183,15 @@ pub fn follow(loops: [Loop], chosen: [Splice]) -> List<Line> {
   proved require is_sound(loops, chosen)
 
   claim terminates
+  claim traces_trees(result, loops, chosen, loops.size)
 
   exits = exits_of(loops.size, chosen)
   var found = List<Line>(), is_visited = List.filled(loops.size, false)
   for first in 0..loops.size {
+    invariant traces_trees(found, loops, chosen, first)
+    invariant is_visited.size == loops.size
+      and every i in 0..loops.size { is_visited[i] == (tree_of(chosen, i) < first) }
+
     if not is_visited[first] {
       found.push(walk(loops, proof_only(chosen), exits, first, edit is_visited))
     }

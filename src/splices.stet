@@ -131,6 +131,8 @@ pub fn possible(loops: [Loop]) -> List<Splice> {
 
 // The first of the loops that these splices join to this one, directly or through others.
 pub spec fn tree_of(joins: [Splice], index: Int) -> Int {
+  claim min(index, 0) <= result <= index
+
   last = joins.last() else return index
   earlier = joins[..joins.size - 1]
   (from, to) = (tree_of(earlier, last.from), tree_of(earlier, last.to))

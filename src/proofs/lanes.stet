@@ -243,7 +243,7 @@ proof fn wedges_are_apart(loops: [Loop], a: Place, b: Place, rough: Node) {
   claim a == b
 }
 
-pub proof fn pieces_never_meet(loops: [Loop], joins: [Splice], a: Place, b: Place, spot: Spot) {
+proof fn pieces_never_meet(loops: [Loop], joins: [Splice], a: Place, b: Place, spot: Spot) {
   require is_sound(loops, joins), a.at < loops.size, b.at < loops.size
   require is_on_piece(loops, joins, a, spot), is_on_piece(loops, joins, b, spot)
 

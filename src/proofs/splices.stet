@@ -38,3 +38,15 @@ pub proof fn has_one_neighbor(loops: [Loop], from: Size, direction: Direction, t
     if can_splice(loops, from, direction, other) { other == to }
   }
 }
+
+pub proof fn first_loop_is_in_its_tree(joins: [Splice], index: Int) {
+  about tree_of(joins, index)
+  claim tree_of(joins, tree_of(joins, index)) == tree_of(joins, index)
+
+  if joins.last() is some(last) {
+    earlier = joins[..joins.size - 1]
+    first_loop_is_in_its_tree(earlier, index)
+    first_loop_is_in_its_tree(earlier, last.from)
+    first_loop_is_in_its_tree(earlier, last.to)
+  }
+}
