@@ -1,8 +1,10 @@
 // Follows spliced loops, to turn each tree of them into one closed line.
-part proofs/lanes, proofs/tours, proofs/tracing
+part proofs/lanes, proofs/regions, proofs/tours, proofs/tracing
 
 import ./grid { Direction, Point }
-import ./loops { Loop, Scale, holds, is_aligned, is_taken, is_tiled }
+import ./loops { Loop, Scale, crossing_of, holds, is_aligned, is_tiled }
+import ./mask { Mask, has_block }
+import ./proofs/blocks { is_joined_up, loop_in, tree_at }
 import ./splices { Splice, can_splice, faces, is_forest, tree_of }
 import ./stretches { Node, Spot, are_in_line, is_along, is_on, node }
 
@@ -18,7 +20,16 @@ pub spec fn Line.passes(self, spot: Spot) -> Int {
   passes_on_way(@corners, node(first.point), spot)
 }
 
-// The same, for a path through these corners to `end`.
+pub spec fn Line.visits(self, x: Int, y: Int) -> Bool {
+  any spot: Spot { @passes(spot) > 0 and spot.is_in_cell(x, y) }
+}
+
+// Whether it visits all four of the cells that meet at crossing (x, y).
+pub spec fn Line.visits_block(self, x: Int, y: Int) -> Bool {
+  @visits(x - 1, y - 1) and @visits(x, y - 1) and @visits(x - 1, y) and @visits(x, y)
+}
+
+// How many times a path through these corners passes the spot on its way to `end`.
 spec fn passes_on_way(corners: [Corner], end: Node, spot: Spot) -> Int {
   claim result >= 0
 

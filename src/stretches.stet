@@ -1,5 +1,5 @@
 // Exact geometry for claims: which spots lie on a straight stretch. None of this is compiled.
-import ./grid { Point }
+import ./grid { Point, cell_units }
 
 // A Point whose numbers have no limit.
 pub spec data Node { x: Int, y: Int }
@@ -11,6 +11,16 @@ pub spec data Spot { x: Int, y: Int, parts: Int } where parts > 0
 
 pub spec fn Spot.rounded_down(self) -> Node {
   Node { x: @x.floor_div(@parts), y: @y.floor_div(@parts) }
+}
+
+pub spec fn Spot.is_in_cell(self, x: Int, y: Int) -> Bool {
+  @rounded_down().x.floor_div(cell_units) == x and @rounded_down().y.floor_div(cell_units) == y
+}
+
+// Whether it's at least a unit inside the 2 by 2 block of cells around crossing (x, y).
+pub spec fn Spot.is_inside_block(self, x: Int, y: Int) -> Bool {
+  (x - 1) * cell_units + 1 <= @rounded_down().x < (x + 1) * cell_units - 1
+    and (y - 1) * cell_units + 1 <= @rounded_down().y < (y + 1) * cell_units - 1
 }
 
 pub spec fn halfway(from: Node, to: Node) -> Spot {

@@ -1,136 +1,197 @@
-// Why the loops of two blocks that overlap always end up in the same tree.
-import ../grid { Direction }
-import ../loops { Loop, crossing_of, holds, is_aligned, is_layout, is_taken }
-import ../mask { Mask, has_block }
-import ../splices { Splice, can_splice, spans, tree_of }
+// Why a line for each tree is a line for each region.
+part of lines
 
-pub spec fn is_at(item: Loop, x: Int, y: Int) -> Bool {
-  crossing_of(item.center.x) == x and crossing_of(item.center.y) == y
+proof fn tree_keeps_to_its_blocks(
+  mask: Mask,
+  loops: [Loop],
+  joins: [Splice],
+  tree: Int,
+  spot: Spot,
+) {
+  require is_joined_up(mask, loops, joins), is_sound(loops, joins)
+
+  claim if is_on_tree(loops, joins, tree, spot) { is_in_region(mask, loops, joins, tree, spot) }
+
+  prove every place: Place {
+    if place.at < loops.size
+        and tree_of(joins, place.at) == tree
+        and is_on_piece(loops, joins, place, spot) {
+      is_in_region(mask, loops, joins, tree, spot)
+    }
+  } by {
+    piece_keeps_its_lane(loops, joins, place, spot)
+    if uses_gap(loops, joins, place, spot.roughly()) {
+      lane_is_in_region(mask, loops, joins, place, spot)
+    }
+
+    prove every side: Place {
+      if uses_wedge(loops, joins, place, side, spot.roughly()) {
+        is_in_region(mask, loops, joins, tree, spot)
+      }
+    } by {
+      lane_is_in_region(mask, loops, joins, side, spot)
+    }
+  }
 }
 
-// The loop in one corner of the square around crossing (x, y).
-pub spec fn loop_in(loops: [Loop], x: Int, y: Int, corner: Direction) -> Size {
+// Whether the spot is inside a block whose loops are in this tree.
+spec fn is_in_region(mask: Mask, loops: [Loop], joins: [Splice], tree: Int, spot: Spot) -> Bool {
   opaque
+  any x: Int, y: Int {
+    has_block(mask, x, y) and spot.is_inside_block(x, y) and tree_at(loops, joins, x, y) == tree
+  }
+}
 
-  claim if loops.size <= 1 << 48 and is_taken(loops, 8 * x + corner.dx, 8 * y + corner.dy) {
-    result < loops.size and holds(loops[result], 8 * x + corner.dx, 8 * y + corner.dy)
+proof fn lane_is_in_region(mask: Mask, loops: [Loop], joins: [Splice], place: Place, spot: Spot) {
+  require is_joined_up(mask, loops, joins), place.at < loops.size
+  require is_in_plot(loops[place.at], spot.roughly())
+    or is_beside(loops[place.at], place.direction, spot.roughly())
+
+  claim is_in_region(mask, loops, joins, tree_of(joins, place.at), spot)
+
+  (x, y) = (crossing_of(loops[place.at].center.x), crossing_of(loops[place.at].center.y))
+  blocks.is_in_a_block(mask, loops, place.at)
+  blocks.block_has_one_tree(mask, loops, joins, place.at, x, y)
+  prove spot.is_inside_block(x, y)
+}
+
+spec fn enters(loops: [Loop], joins: [Splice], tree: Int, x: Int, y: Int) -> Bool {
+  any spot: Spot {
+    is_on_tree(loops, joins, tree, spot) and spot.is_in_cell(x, y)
+  }
+}
+
+proof fn cell_has_one_tree(
+  mask: Mask,
+  loops: [Loop],
+  joins: [Splice],
+  a: Int,
+  b: Int,
+  x: Int,
+  y: Int,
+) {
+  require is_joined_up(mask, loops, joins), is_sound(loops, joins)
+
+  claim if enters(loops, joins, a, x, y) and enters(loops, joins, b, x, y) { a == b }
+
+  prove every spot: Spot {
+    (if is_on_tree(loops, joins, a, spot) { is_in_region(mask, loops, joins, a, spot) })
+      and (if is_on_tree(loops, joins, b, spot) { is_in_region(mask, loops, joins, b, spot) })
+  } by {
+    tree_keeps_to_its_blocks(mask, loops, joins, a, spot)
+    tree_keeps_to_its_blocks(mask, loops, joins, b, spot)
   }
 
-  index = loops.find_where(item => holds(item, 8 * x + corner.dx, 8 * y + corner.dy)) else 0
-  min(index, 1 << 48)
+  prove every i: Int, j: Int, column: Int, row: Int {
+    if has_block(mask, i, j)
+        and has_block(mask, column, row)
+        and -1 <= column - i <= 1
+        and -1 <= row - j <= 1 {
+      tree_at(loops, joins, i, j) == tree_at(loops, joins, column, row)
+    }
+  } by {
+    blocks.overlapping_blocks_are_joined(mask, loops, joins, i, j, column, row)
+  }
 }
 
-pub proof fn has_loop_in(mask: Mask, loops: [Loop], x: Int, y: Int, corner: Direction) {
-  require loops.size <= 1 << 48, is_layout(mask, loops), has_block(mask, x, y)
+// The line comes to each corner of a loop, or else leaves by a splice there.
+proof fn corner_is_reached(loops: [Loop], joins: [Splice], place: Place, x: Int, y: Int) {
+  require is_sound(loops, joins), place.at < loops.size, place.direction.is_diagonal()
+  require holds(loops[place.at], 8 * x + place.direction.dx, 8 * y + place.direction.dy)
 
-  spec index = loop_in(loops, x, y, corner)
-  claim index < loops.size and is_aligned(loops[index]) and is_at(loops[index], x, y)
-  claim holds(loops[index], 8 * x + corner.dx, 8 * y + corner.dy)
+  spec tree = tree_of(joins, place.at)
+  spec column = x + min(place.direction.dx, 0)
+  spec row = y + min(place.direction.dy, 0)
+  claim enters(loops, joins, tree, column, row)
 
-  prove is_taken(loops, 8 * x + corner.dx, 8 * y + corner.dy)
+  onward = next_place(joins, place)
+  start = start_of(loops, joins, place)
+  exit_is_possible(loops, joins, place)
+  if exit_at(joins, place) is none {
+    exit_is_possible(loops, joins, onward)
+    spot = Spot { x: start.x, y: start.y, parts: 1 }
+    prove is_on_piece(loops, joins, onward, spot)
+    prove is_on_tree(loops, joins, tree, spot) and spot.is_in_cell(column, row)
+  } else {
+    exit_leads_back(loops, joins, place)
+    stretches.halfway_is_on(start, start_of(loops, joins, onward))
+    spot = stretches.halfway(start, start_of(loops, joins, onward))
+    prove is_on_piece(loops, joins, place, spot)
+    prove is_on_tree(loops, joins, tree, spot) and spot.is_in_cell(column, row)
+  }
 }
 
-pub proof fn is_in_a_block(mask: Mask, loops: [Loop], index: Size) {
-  require is_layout(mask, loops), index < loops.size
+proof fn block_is_visited(mask: Mask, loops: [Loop], joins: [Splice], line: Line, x: Int, y: Int) {
+  require is_joined_up(mask, loops, joins), is_sound(loops, joins), has_block(mask, x, y)
+  require traces(line, loops, joins, tree_at(loops, joins, x, y))
 
-  spec center = loops[index].center
-  claim has_block(mask, crossing_of(center.x), crossing_of(center.y))
+  claim line.visits_block(x, y)
 
-  prove is_taken(loops, center.x, center.y)
-}
-
-proof fn is_free(mask: Mask, loops: [Loop], x: Int, y: Int) {
-  require is_layout(mask, loops), not has_block(mask, crossing_of(x), crossing_of(y))
-  require x.abs() < 1 << 62, y.abs() < 1 << 62
-
-  claim not is_taken(loops, x, y)
-}
-
-pub spec fn tree_at(loops: [Loop], joins: [Splice], x: Int, y: Int) -> Int {
-  tree_of(joins, loop_in(loops, x, y, :north_west))
-}
-
-pub spec fn is_joined_up(mask: Mask, loops: [Loop], joins: [Splice]) -> Bool {
-  loops.size <= 1 << 48 and is_layout(mask, loops) and spans(loops, joins)
-}
-
-pub proof fn block_has_one_tree(
-  mask: Mask,
-  loops: [Loop],
-  joins: [Splice],
-  index: Size,
-  x: Int,
-  y: Int,
-) {
-  require is_joined_up(mask, loops, joins), index < loops.size, is_at(loops[index], x, y)
-
-  claim tree_of(joins, index) == tree_at(loops, joins, x, y)
-
-  is_in_a_block(mask, loops, index)
-  has_loop_in(mask, loops, x, y, :north_west)
-  has_loop_in(mask, loops, x, y, :north_east)
-  (left, right) = (loop_in(loops, x, y, :north_west), loop_in(loops, x, y, :north_east))
-  prove left == right or can_splice(loops, left, :east, right)
-  prove index == left
-    or index == right
-    or can_splice(loops, left, :south, index)
-    or can_splice(loops, right, :south, index)
-}
-
-proof fn next_block_is_joined(
-  mask: Mask,
-  loops: [Loop],
-  joins: [Splice],
-  x: Int,
-  y: Int,
-  way: Direction,
-) {
-  require is_joined_up(mask, loops, joins), has_block(mask, x, y)
-  require has_block(mask, x + way.dx, y + way.dy)
-  require not way.is_diagonal()
-    or not (has_block(mask, x + way.dx, y) or has_block(mask, x, y + way.dy))
-
-  claim tree_at(loops, joins, x, y) == tree_at(loops, joins, x + way.dx, y + way.dy)
-
-  far = way.turned(if way.is_diagonal() { 4 } else { -3 })
-  to = loop_in(loops, x + way.dx, y + way.dy, far)
-  has_loop_in(mask, loops, x + way.dx, y + way.dy, far)
-  near = way.turned(if way.is_diagonal() { 0 } else if loops[to].scale == :large { 1 } else { -1 })
-  from = loop_in(loops, x, y, near)
-  has_loop_in(mask, loops, x, y, near)
-  block_has_one_tree(mask, loops, joins, from, x, y)
-  block_has_one_tree(mask, loops, joins, to, x + way.dx, y + way.dy)
-  if way.is_diagonal() {
-    (tip_x, tip_y) = (8 * x + 4 * way.dx, 8 * y + 4 * way.dy)
-    is_free(mask, loops, tip_x + way.dx, tip_y - way.dy)
-    is_free(mask, loops, tip_x - way.dx, tip_y + way.dy)
-    prove loops[from].center.x + way.dx * loops[from].scale.reach == tip_x
-    prove loops[from].center.y + way.dy * loops[from].scale.reach == tip_y
+  prove every corner: Direction {
+    if corner.is_diagonal() { visits_corner(line, x, y, corner) }
+  } by {
+    blocks.has_loop_in(mask, loops, x, y, corner)
+    blocks.block_has_one_tree(mask, loops, joins, loop_in(loops, x, y, corner), x, y)
+    corner_is_reached(
+      loops,
+      joins,
+      Place { at: loop_in(loops, x, y, corner), direction: corner },
+      x,
+      y,
+    )
   }
 
-  prove can_splice(loops, from, way, to) by { cases way }
+  prove visits_corner(line, x, y, :north_west) and visits_corner(line, x, y, :north_east)
+  prove visits_corner(line, x, y, :south_west) and visits_corner(line, x, y, :south_east)
 }
 
-pub proof fn overlapping_blocks_are_joined(
-  mask: Mask,
-  loops: [Loop],
-  joins: [Splice],
-  x: Int,
-  y: Int,
-  i: Int,
-  j: Int,
-) {
-  require is_joined_up(mask, loops, joins), has_block(mask, x, y), has_block(mask, i, j)
-  require -1 <= i - x <= 1, -1 <= j - y <= 1
-  decreases (i - x).abs() + (j - y).abs()
+spec fn visits_corner(line: Line, x: Int, y: Int, corner: Direction) -> Bool {
+  opaque
+  line.visits(x + min(corner.dx, 0), y + min(corner.dy, 0))
+}
 
-  claim tree_at(loops, joins, x, y) == tree_at(loops, joins, i, j)
+pub proof fn each_region_has_one_line(mask: Mask, loops: [Loop], joins: [Splice], found: [Line]) {
+  require is_joined_up(mask, loops, joins), is_sound(loops, joins)
+  require traces_trees(found, loops, joins, loops.size)
 
-  if x != i and y != j and (has_block(mask, i, y) or has_block(mask, x, j)) {
-    (column, row) = if has_block(mask, i, y) { (i, y) } else { (x, j) }
-    overlapping_blocks_are_joined(mask, loops, joins, x, y, column, row)
-    overlapping_blocks_are_joined(mask, loops, joins, column, row, i, j)
-  } else if Direction.all.first_where(way => way.dx == i - x and way.dy == j - y) is some(way) {
-    next_block_is_joined(mask, loops, joins, x, y, way)
+  spec firsts = first_loops(joins, loops.size)
+  claim every j in 0..found.size {
+    every i in 0..j {
+      every x: Int, y: Int { not (found[i].visits(x, y) and found[j].visits(x, y)) }
+    }
+  } by {
+    cell_has_one_tree(mask, loops, joins, firsts[i], firsts[j], x, y)
+  }
+
+  claim every x: Int, y: Int {
+    if has_block(mask, x, y) {
+      any line in found { line.visits_block(x, y) }
+    }
+  } by {
+    blocks.has_loop_in(mask, loops, x, y, :north_west)
+    prove firsts.has(tree_at(loops, joins, x, y))
+    if firsts.find(tree_at(loops, joins, x, y)) is some(i) {
+      block_is_visited(mask, loops, joins, found[i], x, y)
+    }
+  }
+
+  claim every i in 0..found.size {
+    every spot: Spot {
+      if found[i].passes(spot) > 0 {
+        any x: Int, y: Int { has_block(mask, x, y) and spot.is_inside_block(x, y) }
+      }
+    }
+  } by {
+    tree_keeps_to_its_blocks(mask, loops, joins, firsts[i], spot)
+  }
+
+  claim every i in 0..found.size {
+    any x: Int, y: Int { has_block(mask, x, y) and found[i].visits_block(x, y) }
+  } by {
+    first = Size(firsts[i])
+    (x, y) = (crossing_of(loops[first].center.x), crossing_of(loops[first].center.y))
+    blocks.is_in_a_block(mask, loops, first)
+    blocks.block_has_one_tree(mask, loops, joins, first, x, y)
+    block_is_visited(mask, loops, joins, found[i], x, y)
   }
 }

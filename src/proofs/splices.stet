@@ -50,3 +50,16 @@ pub proof fn first_loop_is_in_its_tree(joins: [Splice], index: Int) {
     first_loop_is_in_its_tree(earlier, last.to)
   }
 }
+
+pub proof fn trees_span(loops: [Loop], choices: [Splice], chosen: [Splice]) {
+  require has_splices_up_to(loops, choices, loops.size)
+  require every splice in choices { tree_of(chosen, splice.from) == tree_of(chosen, splice.to) }
+
+  claim spans(loops, chosen)
+
+  prove every from: Size, direction: Direction, to: Size {
+    if can_splice(loops, from, direction, to) { tree_of(chosen, from) == tree_of(chosen, to) }
+  } by {
+    goes_both_ways(loops, from, direction, to)
+  }
+}
