@@ -1,7 +1,11 @@
 // These read the finished SVG back, and judge what it really draws.
 import math { tau }
+import random
 import vectors { vec2 }
 import ./inspect { Side, Spot, Square }
+import ./lines { follow }
+import ./loops
+import ./splices
 import ./readback { attribute, between, circles_in, elements, paths_in, spot }
 import ./styles { Style }
 
@@ -151,6 +155,10 @@ fn check_rules(text: Str, style: Style, seed: Int) {
   expect inspect.fault_in(text, paths) is none
   check_page(text, picture, paths, 100.0)
 
+  // No corner is left sharp. An arc is read as eight chords or more, and is under a third of a
+  // circle.
+  expect paths.all(path => inspect.bends_of(path).all(angle => angle.abs() < tau / 24.0))
+
   regions = inspect.regions_of(text)
   narrow = inspect.cells_of(text).keys().filter(cell => not regions.any(region => region.has(cell)))
   marked = elements(picture, "unfilled").map(element => {
@@ -173,6 +181,19 @@ fn check_rules(text: Str, style: Style, seed: Int) {
 
 test "any mask's picture keeps the rules" (width: Side, height: Side, style: Style, seed: u32) {
   check_rules(inspect.random_mask(width, height, seed), style, seed)
+}
+
+// The proofs stop before rounding, and a style picks only some of the possible trees.
+test "any tree's lines keep the rules once they're rounded" (width: Side, height: Side, seed: u32) {
+  text = inspect.random_mask(width, height, seed)
+  shape = mask.parse(text)
+  placed = loops.place(shape)
+  choices = splices.possible(placed)
+  var rng = random.new(seed)
+  chosen = splices.spanning_trees(choices, choices.map(_ => u32(rng.below(100))))
+  rounded = follow(placed, chosen).map(line => curves.rounded(line))
+  picture = svg(shape, Design { curves: rounded, unfilled: [], pinches: [] }, 10.0)
+  expect inspect.fault_in(text, paths_in(picture)) is none
 }
 
 // Returns the mask whose cells are the digits of `code`, with a symbol for each digit.

@@ -119,3 +119,22 @@ proof fn new_piece_is_clear(
     }
   }
 }
+
+spec fn through(points: [(i8, i8)]) -> Line {
+  require points.size <= 8
+
+  Line { corners: points.map(((x, y)) => Corner { point: Point { x, y }, scale: :large }) }
+}
+
+// The claims would say little if `passes` missed a fault, so this tries it on each kind.
+pub proof fn faults_are_noticed() {
+  spec square = through([(0, 0), (2, 0), (2, 2), (0, 2)])
+  spec crossing = through([(0, 0), (1, 1), (2, 0), (0, 1)])
+  spec touching = through([(0, 0), (4, 0), (4, 2), (2, 0), (0, 2)])
+  spec retracing = through([(0, 0), (4, 0), (2, 0), (0, 2)])
+  claim square.passes(Spot { x: 0, y: 1, parts: 1 }) == 1
+  claim square.passes(Spot { x: 1, y: 1, parts: 1 }) == 0
+  claim crossing.passes(Spot { x: 2, y: 2, parts: 3 }) == 2
+  claim touching.passes(Spot { x: 2, y: 0, parts: 1 }) == 2
+  claim retracing.passes(Spot { x: 3, y: 0, parts: 1 }) == 2
+}
