@@ -56,9 +56,7 @@ fn exits_of(loop_count: Size, chosen: [Splice]) -> List<Exits> {
 
   no_exits: Exits = [none; 8]
   var exits = List.filled(loop_count, no_exits)
-  for done, splice in chosen {
-    invariant lists_exits(exits, chosen[..done])
-
+  for splice in chosen {
     exits[splice.from][Int(splice.direction)] = u32(splice.to)
     exits[splice.to][Int(splice.direction.opposite())] = u32(splice.from)
   }
@@ -161,7 +159,6 @@ fn walk(
   spec var passed = List<Place>()
   loop {
     decreases 8 * loops.size - passed.size
-    invariant passed.size <= 8 * loops.size, place.at < loops.size
     invariant is_route(chosen, start, passed, place), not passed.has(place)
     invariant is_visited.size == loops.size and every i in 0..loops.size {
       is_visited[i] == ((old is_visited)[i] or any earlier in passed { earlier.at == i })

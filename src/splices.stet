@@ -169,7 +169,7 @@ pub fn spanning_trees(choices: [Splice], costs: [u32]) -> List<Splice> {
   var trees = graph.UnionFind(), chosen = List<Splice>()
   for done, index in order {
     invariant every i: Size { trees.smallest_in_set(i) == tree_of(chosen, i) }
-    invariant is_forest(chosen)
+    invariant is_forest(chosen)  // A splice is only taken if it merges two trees.
     invariant every i in order[..done] {
       tree_of(chosen, choices[i].from) == tree_of(chosen, choices[i].to)
     }

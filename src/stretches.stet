@@ -75,6 +75,7 @@ pub proof fn middle_can_go(a: Node, b: Node, c: Node) {
     is_on(spot, a, c) == (is_on(spot, a, b) or is_on(spot, b, c))
   }
 
+  // If the line turned back at b, the middle of the shorter stretch would be on both.
   halfway_is_on(a, b)
   halfway_is_on(b, c)
   if turns_back(a.x, b.x, c.x) or turns_back(a.y, b.y, c.y) { turning_back_overlaps(a, b, c) }

@@ -35,8 +35,6 @@ pub proof fn is_in_a_block(mask: Mask, loops: [Loop], index: Size) {
 
   spec center = loops[index].center
   claim has_block(mask, crossing_of(center.x), crossing_of(center.y))
-
-  prove is_taken(loops, center.x, center.y)
 }
 
 proof fn is_free(mask: Mask, loops: [Loop], x: Int, y: Int) {
@@ -108,7 +106,7 @@ proof fn next_block_is_joined(
     prove loops[from].center.y + way.dy * loops[from].scale.reach == tip_y
   }
 
-  prove can_splice(loops, from, way, to) by { cases way }
+  prove can_splice(loops, from, way, to)
 }
 
 pub proof fn overlapping_blocks_are_joined(

@@ -90,9 +90,7 @@ proof fn plain_side_lane(
   )
 
   claim is_in_wedge(item, side, rough)
-      and not (if rightward(item, side, rough) < 0 { is_cut_before } else { is_cut_after }) by {
-    cases side
-  }
+    and not (if rightward(item, side, rough) < 0 { is_cut_before } else { is_cut_after })
 }
 
 proof fn side_splice_lane(from: Loop, side: Direction, to: Loop, is_cut: Bool, rough: Node) {
@@ -216,7 +214,6 @@ proof fn piece_keeps_its_lane(loops: [Loop], joins: [Splice], place: Place, spot
     }
   } else {
     plain_side_lane(item, direction, is_cut_at(joins, place.at, direction), is_end_cut, rough)
-    prove uses_wedge(loops, joins, place, place, rough)
   }
 }
 

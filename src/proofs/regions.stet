@@ -28,8 +28,6 @@ proof fn tree_keeps_to_its_blocks(
       if uses_wedge(loops, joins, place, side, spot.roughly()) {
         is_in_region(mask, loops, joins, tree, spot)
       }
-    } by {
-      lane_is_in_region(mask, loops, joins, side, spot)
     }
   }
 }
@@ -78,6 +76,7 @@ proof fn cell_has_one_tree(
     (if is_on_tree(loops, joins, a, spot) { is_in_region(mask, loops, joins, a, spot) })
       and (if is_on_tree(loops, joins, b, spot) { is_in_region(mask, loops, joins, b, spot) })
   } by {
+    // Each tree has a block that holds the cell, so those two blocks overlap.
     tree_keeps_to_its_blocks(mask, loops, joins, a, spot)
     tree_keeps_to_its_blocks(mask, loops, joins, b, spot)
   }
@@ -111,7 +110,6 @@ proof fn corner_is_reached(loops: [Loop], joins: [Splice], place: Place, x: Int,
     exit_is_possible(loops, joins, onward)
     spot = Spot { x: start.x, y: start.y, parts: 1 }
     prove is_on_piece(loops, joins, onward, spot)
-    prove is_on_tree(loops, joins, tree, spot) and spot.is_in_cell(column, row)
   } else {
     exit_leads_back(loops, joins, place)
     stretches.halfway_is_on(start, start_of(loops, joins, onward))
@@ -140,9 +138,6 @@ proof fn block_is_visited(mask: Mask, loops: [Loop], joins: [Splice], line: Line
       y,
     )
   }
-
-  prove visits_corner(line, x, y, :north_west) and visits_corner(line, x, y, :north_east)
-  prove visits_corner(line, x, y, :south_west) and visits_corner(line, x, y, :south_east)
 }
 
 spec fn visits_corner(line: Line, x: Int, y: Int, corner: Direction) -> Bool {
@@ -168,7 +163,6 @@ pub proof fn each_region_has_one_line(mask: Mask, loops: [Loop], joins: [Splice]
       any line in found { line.visits_block(x, y) }
     }
   } by {
-    blocks.has_loop_in(mask, loops, x, y, :north_west)
     prove firsts.has(tree_at(loops, joins, x, y))
     if firsts.find(tree_at(loops, joins, x, y)) is some(i) {
       block_is_visited(mask, loops, joins, found[i], x, y)
@@ -190,7 +184,6 @@ pub proof fn each_region_has_one_line(mask: Mask, loops: [Loop], joins: [Splice]
   } by {
     first = Size(firsts[i])
     (x, y) = (crossing_of(loops[first].center.x), crossing_of(loops[first].center.y))
-    blocks.is_in_a_block(mask, loops, first)
     blocks.block_has_one_tree(mask, loops, joins, first, x, y)
     block_is_visited(mask, loops, joins, found[i], x, y)
   }

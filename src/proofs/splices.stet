@@ -19,16 +19,11 @@ proof fn neighbors_agree(loops: [Loop], from: Size, direction: Direction, to: Si
   claim if is_tiled(loops) {
     can_splice(loops, from, direction, to)
       == (looks_at(loops, from, direction, to) and looks_at(loops, to, direction.opposite(), from))
-  } by {
-    cases direction
   }
 }
 
 pub proof fn goes_both_ways(loops: [Loop], from: Size, direction: Direction, to: Size) {
-  claim can_splice(loops, from, direction, to)
-      == can_splice(loops, to, direction.opposite(), from) by {
-    cases direction
-  }
+  claim can_splice(loops, from, direction, to) == can_splice(loops, to, direction.opposite(), from)
 }
 
 pub proof fn has_one_neighbor(loops: [Loop], from: Size, direction: Direction, to: Size) {
@@ -57,6 +52,7 @@ pub proof fn trees_span(loops: [Loop], choices: [Splice], chosen: [Splice]) {
 
   claim spans(loops, chosen)
 
+  // A splice to the west or the north is listed from its other end.
   prove every from: Size, direction: Direction, to: Size {
     if can_splice(loops, from, direction, to) { tree_of(chosen, from) == tree_of(chosen, to) }
   } by {

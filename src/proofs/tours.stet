@@ -42,10 +42,7 @@ proof fn exit_is_possible(loops: [Loop], joins: [Splice], place: Place) {
     can_splice(loops, place.at, place.direction, next)
   }
 
-  if joins.last() is some(last) {
-    exit_is_possible(loops, joins[..joins.size - 1], place)
-    splices.goes_both_ways(loops, last.from, last.direction, last.to)
-  }
+  if joins.last() is some(last) { exit_is_possible(loops, joins[..joins.size - 1], place) }
 }
 
 proof fn last_splice_is_new(loops: [Loop], joins: [Splice]) {
@@ -57,8 +54,6 @@ proof fn last_splice_is_new(loops: [Loop], joins: [Splice]) {
   claim exit_at(earlier, near_end(last)) is none, exit_at(earlier, far_end(last)) is none
 
   exit_is_possible(loops, earlier, near_end(last))
-  exit_is_possible(loops, earlier, far_end(last))
-  splices.goes_both_ways(loops, last.from, last.direction, last.to)
   splices.has_one_neighbor(loops, last.from, last.direction, last.to)
   splices.has_one_neighbor(loops, last.to, last.direction.opposite(), last.from)
 }
@@ -81,6 +76,7 @@ proof fn ways_never_merge(loops: [Loop], joins: [Splice], a: Place, b: Place) {
 
   claim if next_place(joins, a) == next_place(joins, b) { a == b }
 
+  // A place is reached from the one before it, or else by the splice there, but never both.
   exit_leads_back(loops, joins, a)
   exit_leads_back(loops, joins, b)
 }
@@ -136,19 +132,8 @@ proof fn tree_is_one_ring(loops: [Loop], joins: [Splice], seen: [Place], gap: Pl
   } else {
     prove every place: Place {
       if place.at == gap.at { seen.has(place) == seen.has(gap) }
-    } by {
-      loop_is_one_ring(joins, seen, gap, place)
     }
   }
-}
-
-proof fn loop_is_one_ring(joins: [Splice], seen: [Place], gap: Place, place: Place) {
-  require joins.is_empty(), is_sealed(joins, seen, gap), place.at == gap.at
-  decreases (Int(gap.direction) - Int(place.direction)).floor_mod(8)
-
-  claim seen.has(place) == seen.has(gap)
-
-  if place != gap { loop_is_one_ring(joins, seen, gap, next_place(joins, place)) }
 }
 
 // Whether a walk from `start` passes these places, each once, and then comes to `place`.
