@@ -7,6 +7,9 @@
 - **What about two wide parts that are joined only by a narrow neck?** They can't share a line, and
   leaving one empty would skip usable cells. So each counts as a region and gets its own line, and
   the neck is marked. A *region* is the cells of a chain of overlapping 2 by 2 blocks.
+- **How much tighter is a dark turn?** The spec doesn't say. Passes are half as far apart, and turns
+  are tighter on average, but not one by one: a dark turn with room can be wider than a light one
+  without. The limits are under "Other rules".
 
 ## Rules that must always hold
 1. I never cut the thread inside a region: each one gets exactly one line, which ends where it began.
@@ -29,5 +32,6 @@
 - A tab or any other unknown character in a mask is refused, with its line and column. CR LF and a
   byte-order mark are accepted.
 - Each line starts at the left end of its region's top row, and runs clockwise.
+- The page has a margin of one cell, or more on a very wide mask, so that a start's halo fits.
 - The same mask, options and seed always give the same picture.
 - The length is that of the line on the cloth, with no allowance for the bobbin or for thread ends.

@@ -38,13 +38,38 @@ cheapest spanning tree picks among them. `lines` walks around each tree, `curves
 corners, and `picture` writes the SVG.
 
 ## What's proved and what's tested
-Proved, for every mask once it has been read:
-- The cells that are listed as unfilled are exactly those of the shape that lie in no 2 by 2 block of it.
+Proved, for every mask once it has been read, and every style and seed. These four are about the
+lines *before their corners are rounded* (`sharp_lines` in src/design.stet):
+- Each region gets exactly one closed line, and there are no other lines.
+- No line crosses, touches or retraces itself, and no two lines enter the same cell.
+- A line stays inside its region, at least an eighth of a cell from the mask's edge.
+- Every usable cell is visited.
+
+Also proved:
+- The cells that are listed as unfilled are exactly those of the shape that lie in no 2 by 2 block
+  of it. The gaps that are listed for a red bar are exactly those between two usable cells that
+  share a side but no such block.
 - Before the loops are spliced, the square that each one is given lies at least half a cell inside
   the shape, each usable cell overlaps such a square, and no large loop's square overlaps a dark cell.
+- The walk around each tree comes to an end.
+- The style, seed and cell size that the command reads are the ones that it passes on. What's done
+  with them is only tested.
 
-Splicing, rounding, the styles, reading the mask and writing the SVG are only tested. The tests read
-the finished SVG back, and check that each region has one closed line, which visits all of its cells,
-stays clear of the edge and never comes near itself or another line. They also check the crosses,
-the starting points and the length. They do that for every 3 by 3 mask, every light 4 by 4 mask,
-random masks and the examples.
+The proofs don't rule out a panic or running out of memory. No rule of the design is checked at run
+time. The longer arguments are in src/proofs/, and src/stretches.stet defines what it means to be on
+a line.
+
+Reading the mask, rounding, measuring, the styles and writing the SVG are only tested. So the tests
+read the finished SVG back, for every 3 by 3 mask, every light 4 by 4 mask, random masks and the
+examples, and check that:
+- The rounded lines still keep the first four rules, stay half a cell from the edge, and have no
+  sharp corner.
+- Each line starts at its dot, in the first cell of its region's top row, and runs clockwise.
+- Every part of a dark zone holds more line than any part of a light one, and each turn's radius is
+  within its zone's limit.
+- The crosses, the bars, the total length and each line's own length are right.
+- The page is life size, and everything lies on it. The caption's width is estimated, since that
+  depends on the viewer's font.
+
+Other tests run the command, and tell each style by its look on two square masks. They also check
+that the mask is never overwritten, and that a failed save leaves the old picture.
