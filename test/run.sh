@@ -43,6 +43,13 @@ for name in mask hard-link soft-link; do
   cmp mask original
 done
 
+cat mask | expect_exit 2 "$PROGRAM" - -o mask
+cmp mask original
+expect_exit 2 "$PROGRAM" - -o mask <> mask
+cmp mask original
+{ read -r _; expect_exit 2 "$PROGRAM" - -o mask; } < mask
+cmp mask original
+
 expect_exit 2 "$PROGRAM" missing
 expect_text err 'no such file or folder'
 
