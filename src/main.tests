@@ -1,7 +1,7 @@
 // These tests run the real main on a simulated machine.
 import math { tau }
-import server/scenarios { CommandResult, check_all_or_nothing, read_file, run_command }
-import ./inspect
+import server/scenarios { CommandResult, check_all_or_nothing, read_file, run_command, write_file }
+import ./inspect { Side }
 import ./readback
 
 const kite = "++\n++##\n"
@@ -77,6 +77,37 @@ test "a bad mask exits with 1, and leaves the old picture alone" with scenarios 
     expect run_command("-", input: "") == CommandResult {
       exit_code: 1,
       stderr: "oneline: the mask has no # (dark) or + (light) cells\n",
+    }
+  })
+}
+
+// The run can't tell where piped text came from, or what was done to it on the way.
+test "no run saves over a mask, however it gets its own" (width: Side, height: Side, seed: u32)
+    with scenarios {
+  text = inspect.random_mask(width, height, seed)
+  saved = each(text, "\u{feff}{text.replace("\n", "\r\n")}", "{" \n".repeat(3000)}{text.trim()}")
+  with_tool(() => {
+    write_file("mine", saved)
+    for (source, input) in [
+      ("mine", ""),
+      ("-", saved),
+      ("-", text.replace("+", "#")),
+      ("kite", ""),
+    ] {
+      refused = run_command("{source} -o mine", input)
+      expect read_file("mine") == saved
+      expect refused.exit_code == 2 and refused.stderr.contains("overwrite")
+    }
+  })
+}
+
+test "a file that isn't a mask is replaced" with scenarios {
+  contents = each("", "\n", ". .\n", "##\nnotes\n", "<svg>\n##\n</svg>\n")
+  with_tool(() => {
+    for source in ["kite", "-"] {
+      write_file("old.svg", contents)
+      expect run_command("{source} -o old.svg", input: kite).exit_code == 0
+      expect read_file("old.svg") == run_command("kite").stdout
     }
   })
 }
