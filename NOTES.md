@@ -20,8 +20,9 @@
 6. The length that I'm told is the length that's drawn, and the starting point is where the line starts.
 
 ## Other rules
-- A run never writes its picture over its own mask, even by a link or as `- -o mask < mask`. Text
-  from a pipe has no file that the run could know of.
+- `--out` never replaces a file that holds a mask, whether it's the run's own or another. The run
+  can't guard a file that isn't a mask until it's been filtered, or one that the shell opens by `>`
+  or `>>`.
 - Tight turns reach half a cell beyond a dark cell, so a single dark cell still shows, but a light
   stripe that's one cell wide between dark cells doesn't.
 - No turn in a dark zone has a radius over 5/16 of a cell. None in a light zone has one under 1/4,

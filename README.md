@@ -17,7 +17,7 @@ It keeps half a cell clear of the edge, so a part has to be two cells wide for i
 
 | Option | Meaning |
 |-|-|
-| `-o`, `--out FILE` | Save the SVG instead of printing it. |
+| `-o`, `--out FILE` | Save the SVG instead of printing it. A file that holds a mask is never replaced. |
 | `-s`, `--style NAME` | `spirals` (the default), `stripes` or `wander`. |
 | `-c`, `--cell-size MM` | The side of a cell, from 0.1 to 10000 millimeters. The default is 10. |
 | `--seed N` | Another number gives another design. Stripes hardly change. The default is 1. |
@@ -72,4 +72,4 @@ examples, and check that:
   depends on the viewer's font.
 
 Other tests run the command, and tell each style by its look on two square masks. They also check
-that the mask is never overwritten, and that a failed save leaves the old picture.
+that `--out` never replaces a mask, and that a failed save leaves the old picture.

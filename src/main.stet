@@ -31,38 +31,49 @@ claim before picture.svg(_, _, cell_size) {
   any cli.read<Options>(_, _, _, _, _) returned options { identical(cell_size, options.cell_size) }
 }
 
-fn read_mask(file: Path?, out: Path?) -> mask.Mask {
-  if file is some(source) and out is some(target) and io.is_same_file(source, target) {
-    fail OverwritesMask {}
-  }
+// A file is only replaced once it's been found not to be a mask.
+claim before io.save_or_print(out, _) { check_replaceable(out) returned _ }
 
-  // Standard input may be the output's file too, as in `oneline - -o mask < mask`.
-  if file is none and out is some(target) and io.open_stdin() is some(input) {
-    if io.stat(target) is some(existing) and existing.is_same_file(input.stat()) {
-      fail OverwritesMask {}
+// This reads by lines, so that it can stop at the top of a large old picture.
+fn holds_mask(file: Path) -> Bool {
+  if io.stat(file)?.kind != :file { return false }
+  var reader = io.reader(file), has_cells = false
+  while reader.read_line() is some(row) {
+    _ = mask.parse(row) catch e {
+      if e == :empty { continue }
+      return false
     }
 
-    return mask.parse(input.read_all())
+    has_cells = true
   }
 
-  mask.parse(io.reader_or_stdin(file).read_all())
+  has_cells
+}
+
+// This goes by what's in the file, since a pipe doesn't say where the run's own mask came from.
+fn check_replaceable(out: Path?) {
+  if out is some(file) and holds_mask(file) { fail OverwritesMask {} }
 }
 
 type OverwritesMask {}
 
 fn main() -> u8 {
   options = cli.read<Options>("oneline") catch e { return cli.report(e) }
-  shape = read_mask(options.mask.path(), options.out?.path()) catch e {
+  out = options.out?.path()
+  shape = {
+    check_replaceable(out)
+    mask.parse(io.reader_or_stdin(options.mask.path()).read_all())
+  } catch e {
     return match e {
       mask.MaskError(problem) => io.report(1, "oneline: {problem}")
       io.Error(problem) => io.report(2, "oneline: {problem}")
-      OverwritesMask(_) => cli.report(cli.invalid("oneline", "--out would overwrite the mask"))
+      OverwritesMask(_) => cli.report(cli.invalid("oneline", "--out would overwrite a mask"))
     }
   }
 
   filled = design.fill(shape, options.style, options.seed)
   svg = picture.svg(shape, filled, options.cell_size)
-  io.save_or_print(options.out?.path(), add => add(svg)) catch e {
+  io.save_or_print(out, add => add(svg)) catch e {
     return io.report(3, "oneline: couldn't write the picture: {e}")
   }
 
