@@ -50,6 +50,10 @@ cmp mask original
 { read -r _; expect_exit 2 "$PROGRAM" - -o mask; } < mask
 cmp mask original
 
+ln -s circle circle
+expect_exit 3 "$PROGRAM" mask -o circle
+expect_text err "couldn't write the picture"
+
 expect_exit 2 "$PROGRAM" missing
 expect_text err 'no such file or folder'
 
