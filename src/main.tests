@@ -125,6 +125,20 @@ test "a bad option or a missing file exits with 2" with scenarios {
   })
 }
 
+test "the exit code says whether it's the mask or the picture that can't be reached"
+    with scenarios {
+  broken = each("nowhere/file", "typo/file", ".", "long".repeat(100), "locked", "closed/file")
+  with_tool(() => {
+    for name in ["locked", "closed/file"] { write_file(name, "") }
+    scenarios.main_host().edit_disk(disk => { disk.denied = ["locked", "closed", "closed/file"] })
+    expect run_command("{broken} -o old.svg").exit_code == 2
+    for source in ["kite", "-"] {
+      failed = run_command("{source} -o {broken}", input: kite)
+      expect failed.exit_code == 3 and failed.stderr.contains("couldn't write the picture")
+    }
+  })
+}
+
 test "a picture that can't be saved exits with 3" with scenarios {
   with_tool(() => {
     expect run_command("kite -o nowhere/kite.svg").exit_code == 3
