@@ -32,7 +32,9 @@ claim before picture.svg(_, _, cell_size) {
 }
 
 // A file is only replaced once it's been found not to be a mask.
-claim before io.save_or_print(out, _) { check_replaceable(out) returned _ }
+claim before io.save_or_print(out, _) {
+  if out is some(file) { last holds_mask(file) returned false }
+}
 
 // This reads by lines, so that it can stop at the top of a large old picture.
 fn holds_mask(file: Path) -> Bool {
@@ -50,31 +52,29 @@ fn holds_mask(file: Path) -> Bool {
   has_cells
 }
 
-// This goes by what's in the file, since a pipe doesn't say where the run's own mask came from.
-fn check_replaceable(out: Path?) {
-  if out is some(file) and holds_mask(file) { fail OverwritesMask {} }
-}
-
 type OverwritesMask {}
+
+// This goes by what's in the file, since a pipe doesn't say where the run's own mask came from.
+fn write_picture(out: Path?, svg: Str) {
+  if out is some(file) and holds_mask(file) { fail OverwritesMask {} }
+  io.save_or_print(out, add => add(svg))
+}
 
 fn main() -> u8 {
   options = cli.read<Options>("oneline") catch e { return cli.report(e) }
-  out = options.out?.path()
-  shape = {
-    check_replaceable(out)
-    mask.parse(io.reader_or_stdin(options.mask.path()).read_all())
-  } catch e {
+  shape = mask.parse(io.reader_or_stdin(options.mask.path()).read_all()) catch e {
     return match e {
       mask.MaskError(problem) => io.report(1, "oneline: {problem}")
       io.Error(problem) => io.report(2, "oneline: {problem}")
-      OverwritesMask(_) => cli.report(cli.invalid("oneline", "--out would overwrite a mask"))
     }
   }
 
   filled = design.fill(shape, options.style, options.seed)
-  svg = picture.svg(shape, filled, options.cell_size)
-  io.save_or_print(out, add => add(svg)) catch e {
-    return io.report(3, "oneline: couldn't write the picture: {e}")
+  write_picture(options.out?.path(), picture.svg(shape, filled, options.cell_size)) catch e {
+    return match e {
+      OverwritesMask(_) => cli.report(cli.invalid("oneline", "--out would overwrite a mask"))
+      io.Error(problem) => io.report(3, "oneline: couldn't write the picture: {problem}")
+    }
   }
 
   io.print_error(picture.summary(filled, options.cell_size))
