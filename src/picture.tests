@@ -6,7 +6,7 @@ import ./inspect { Side, Spot, Square }
 import ./lines { follow }
 import ./loops
 import ./splices
-import ./readback { attribute, between, circles_in, elements, paths_in, spot }
+import ./readback { Arc, attribute, between, circles_in, elements, paths_in, spot }
 import ./styles { Style }
 
 fn drawn(text: Str, style: Style = :wander, seed: Int = 1, cell_size: CellSize = 10.0) -> Text {
@@ -251,9 +251,16 @@ test "a dark zone gets about twice as much line as a light one" {
 }
 
 // The radius of the picture's turns, averaged over all of the turning that they do.
-fn mean_radius(picture: Str) -> F64 {
-  arcs = readback.arcs_in(picture)
+fn mean_radius(picture: Str) -> F64 { mean_radius_of(readback.arcs_in(picture)) }
+
+fn mean_radius_of(arcs: [Arc]) -> F64 {
   arcs.sum(arc => arc.radius * arc.angle) / arcs.sum(arc => arc.angle)
+}
+
+test "a dark spiral turns more tightly than the light band beside it" {
+  arcs = readback.arcs_in(drawn("######++++++++\n".repeat(2) + "######\n".repeat(4), :spirals))
+  expect mean_radius_of(arcs.filter(arc => arc.middle.x < 6.5))
+    < mean_radius_of(arcs.filter(arc => arc.middle.x > 6.5))
 }
 
 test "any shape turns more tightly dark than light" (
