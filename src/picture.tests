@@ -126,7 +126,8 @@ fn check_tones(text: Str, picture: Str, paths: [List<Spot>]) {
 
   // No turn in a dark square has a radius over 5/16 of a cell. None in a light square has one under
   // 1/4, unless the line leaves by a slanting neck or for a dark square.
-  for arc in readback.arcs_in(picture) {
+  arcs = readback.arcs_in(picture)
+  for arc in arcs {
     (x, y) = crossing_near(arc.middle)
     if dark.has((x, y)) {
       expect arc.radius <= 5.0 / 16.0
@@ -134,6 +135,14 @@ fn check_tones(text: Str, picture: Str, paths: [List<Spot>]) {
       expect has_slanting_neck(cells, x, y)
         or [(x - 1, y), (x + 1, y), (x, y - 1), (x, y + 1)].any(beside => dark.has(beside))
     }
+  }
+
+  // No dark turn is wider than any light one, and dark ones are tighter on average.
+  in_dark = arcs.filter(arc => dark.has(crossing_near(arc.middle)))
+  in_light = arcs.filter(arc => not dark.has(crossing_near(arc.middle)))
+  if in_dark.max_by(arc => arc.radius) is some(widest) and not in_light.is_empty() {
+    expect in_light.all(arc => widest.radius <= arc.radius)
+    expect mean_radius_of(in_dark) < mean_radius_of(in_light)
   }
 }
 
