@@ -7,9 +7,9 @@
 - **What about two wide parts that are joined only by a narrow neck?** They can't share a line, and
   leaving one empty would skip usable cells. So each counts as a region and gets its own line, and
   the neck is marked. A *region* is the cells of a chain of overlapping 2 by 2 blocks.
-- **How much tighter is a dark turn?** The spec doesn't say. Passes are half as far apart, and turns
-  are tighter on average, but not one by one: a dark turn with room can be wider than a light one
-  without. The limits are under "Other rules".
+- **How much tighter is a dark turn?** The spec doesn't say. Passes are half as far apart, no dark
+  turn is wider than any light one, and dark turns are tighter on average. That makes dark spirals
+  rather square. Rounder ones would turn more widely than a narrow light part does.
 
 ## Rules that must always hold
 1. I never cut the thread inside a region: each one gets exactly one line, which ends where it began.
@@ -25,7 +25,7 @@
   or `>>`.
 - Tight turns reach half a cell beyond a dark cell, so a single dark cell still shows, but a light
   stripe that's one cell wide between dark cells doesn't.
-- No turn in a dark zone has a radius over 5/16 of a cell. None in a light zone has one under 1/4,
+- No turn in a dark zone has a radius over 1/8 of a cell. None in a light zone has one under 1/4,
   except next to a dark zone or at a slanting neck, where there's no room for more.
 - Cells that touch only at a corner aren't connected.
 - A mask with no cells is refused. One whose cells are all too narrow is drawn with no line, and the

@@ -65,8 +65,8 @@ examples, and check that:
 - The rounded lines still keep the first four rules, stay half a cell from the edge, and have no
   sharp corner.
 - Each line starts at its dot, in the first cell of its region's top row, and runs clockwise.
-- Every part of a dark zone holds more line than any part of a light one, and each turn's radius is
-  within the limits that NOTES.md gives.
+- Every part of a dark zone holds more line than any part of a light one. No dark turn is wider
+  than any light one, and each turn's radius is within the limits that NOTES.md gives.
 - The crosses, the bars, the total length and each line's own length are right.
 - The page is life size, and everything lies on it. The caption's width is estimated, since that
   depends on the viewer's font.

@@ -1,6 +1,7 @@
 // Rounds a line's corners into arcs of circles, and measures it. Lengths are in the grid's units.
 import vectors { Vec2, vec2 }
 import ./lines { Corner, Line }
+import ./loops { Scale }
 
 pub type Position = Vec2<F64>
 
@@ -11,9 +12,14 @@ pub data Turn { from: Position, to: Position, radius: F64, angle: F64 }
 // first.
 pub data Curve { turns: List<Turn> }
 
-// How far from its corner a turn may begin, in radii of the loop that it came from. Much more would
-// swing the line out of the cell at a corner of the shape, and leave that unvisited.
-const max_sweep = 2.5
+// The radius of a turn that has all the room it needs.
+table max_radius(scale: Scale) -> F64 {
+  // Much more would swing the line out of the cell at a corner of the shape, and leave that
+  // unvisited.
+  :large => 5.0
+  // A light turn can be squeezed down to this, and a dark one mustn't be wider.
+  :small => 1.0
+}
 
 fn position(corner: Corner) -> Position { vec2(F64(corner.point.x), F64(corner.point.y)) }
 
@@ -27,7 +33,7 @@ fn turn_at(before: Corner, corner: Corner, after: Corner) -> Turn {
 
   // A gentle turn begins later, so that it's no wider than a right angle of the same scale.
   sweep_per_radius = (angle.abs() / 2.0).tan()
-  sweep = min(room, max_sweep * F64(corner.scale.radius) * min(sweep_per_radius, 1.0))
+  sweep = min(room, max_radius(corner.scale) * min(sweep_per_radius, 1.0))
   Turn {
     from: tip - incoming * (sweep / incoming.length()),
     to: tip + outgoing * (sweep / outgoing.length()),

@@ -1,6 +1,5 @@
 import math { pi }
 import ./grid { Point }
-import ./loops { Scale }
 
 fn curve_through(points: [(Int, Int)], scale: Scale) -> Curve {
   rounded(Line { corners: points.map(((x, y)) => Corner { point: Point { x, y }, scale }) })
@@ -15,8 +14,8 @@ test "a lone loop becomes a circle" {
   expect is_close(circle.length(), 4.0 * pi)
 }
 
-test "where there's room, a small loop's corner still turns twice as tightly" {
-  (scale, radius) = each((Scale.large, 5.0), (Scale.small, 2.5))
+test "where there's room, a small loop's corner still turns tightly" {
+  (scale, radius) = each((Scale.large, 5.0), (Scale.small, 1.0))
   square = curve_through([(0, 0), (40, 0), (40, 40), (0, 40)], scale)
   expect square.turns.all(turn => is_close(turn.radius, radius))
   expect is_close(square.length(), 160.0 - 8.0 * radius + 2.0 * pi * radius)

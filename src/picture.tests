@@ -124,13 +124,13 @@ fn check_tones(text: Str, picture: Str, paths: [List<Spot>]) {
     expect (length > 2.85) == (dark.has((x, y)) and has_block(cells, x, y))
   }
 
-  // No turn in a dark square has a radius over 5/16 of a cell. None in a light square has one under
+  // No turn in a dark square has a radius over 1/8 of a cell. None in a light square has one under
   // 1/4, unless the line leaves by a slanting neck or for a dark square.
   arcs = readback.arcs_in(picture)
   for arc in arcs {
     (x, y) = crossing_near(arc.middle)
     if dark.has((x, y)) {
-      expect arc.radius <= 5.0 / 16.0
+      expect arc.radius <= 1.0 / 8.0
     } else if arc.radius < 1.0 / 4.0 {
       expect has_slanting_neck(cells, x, y)
         or [(x - 1, y), (x + 1, y), (x, y - 1), (x, y + 1)].any(beside => dark.has(beside))
