@@ -5,6 +5,7 @@ import vectors { vec2 }
 import ./inspect { Side, Spot, Square }
 import ./lines { follow }
 import ./loops
+import ./paint
 import ./splices
 import ./readback { Arc, attribute, between, circles_in, elements, paths_in, spot }
 import ./styles { Style }
@@ -331,4 +332,10 @@ test "a region that curls round to touch itself has a bar there, and still one l
 test "a dark line's gentle turns are tight too" {
   check_rules("#++++.\n++++++\n+.+.++", each(Style.all), each(0..10))
   expect mean_radius(drawn("##\n###\n.##", seed: 34)) < mean_radius(drawn("++\n+++\n.++", seed: 34))
+}
+
+test "the lines of a wide border of small patches can be seen" {
+  picture = drawn("{"+++.".repeat(100)}\n".repeat(3))
+  path = paths_in(picture)[50]
+  expect paint.painting_of(picture).shows("line", path[path.size / 2])
 }
