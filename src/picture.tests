@@ -171,12 +171,7 @@ fn check_rules(text: Str, style: Style, seed: Int) {
 
   regions = inspect.regions_of(text)
   narrow = inspect.cells_of(text).keys().filter(cell => not regions.any(region => region.has(cell)))
-  marked = elements(picture, "unfilled").map(element => {
-    [x, y] = between(element, "d=\"M", " m").words().list() else panic("no position")
-    inspect.square_at(spot(x, y))
-  })
-
-  expect marked == narrow
+  expect readback.crosses_in(picture) == narrow
 
   check_starts(picture, paths, regions)
   check_bars(text, picture, paths)
@@ -338,4 +333,51 @@ test "the lines of a wide border of small patches can be seen" {
   picture = drawn("{"+++.".repeat(100)}\n".repeat(3))
   path = paths_in(picture)[50]
   expect paint.painting_of(picture).shows("line", path[path.size / 2])
+}
+
+// Every line, dot, cross and bar in these columns stands out from whatever else is painted there.
+fn check_seen(picture: Str, left: Int, right: Int) {
+  painting = paint.painting_of(picture)
+  dots = circles_in(picture, "start")
+  var marks = List<(Text, Spot)>()
+  for line, path in paths_in(picture) {
+    for i in 0..path.size by 16 {
+      is_under_dot = (path[i] - dots[line].center).length() <= dots[line].radius
+      if not is_under_dot { marks.push(("line", path[i])) }
+    }
+
+    // A dot shows on both sides of its line.
+    across = (path[1] - path[0]).perpendicular()
+    for side in [-0.1, 0.1] {
+      marks.push(("start", path[0] + across * (side / across.length())))
+    }
+  }
+
+  for cell in readback.crosses_in(picture) {
+    for way in [vec2(0.1, 0.1), vec2(0.1, -0.1)] { marks.push(("unfilled", middle_of(cell) + way)) }
+  }
+
+  for (a, b) in readback.bars_in(picture) {
+    marks.push(("pinch", middle_of(a).mix(middle_of(b), 0.5)))
+  }
+
+  for (class, at) in marks {
+    if F64(left) <= at.x < F64(right) { expect painting.shows(class, at) }
+  }
+}
+
+fn middle_of(cell: Square) -> Spot { vec2(F64(cell.0) + 0.5, F64(cell.1) + 0.5) }
+
+// A patch is repeated across the page, and the copy in the middle is judged.
+test "all that's drawn can be seen, however wide and crowded the page is" (
+  width: Side,
+  height: Side,
+  style: Style,
+  seed: u32,
+) {
+  set_time_limit(120s)
+  copies = each(1, 10, 100)
+  rows = inspect.random_mask(width, height, seed).lines().map(row => "{row}.".repeat(copies))
+  left = copies / 2 * (width.cells + 1)
+  check_seen(drawn(rows.join("\n"), style, seed), left, left + width.cells)
 }

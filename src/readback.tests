@@ -130,6 +130,14 @@ pub fn shaded_cells(picture: Str) -> List<Square> {
   cells
 }
 
+// Returns the cells that have a red cross.
+pub fn crosses_in(picture: Str) -> List<Square> {
+  elements(picture, "unfilled").map(element => {
+    [x, y] = between(element, "d=\"M", " m").words().list() else panic("no position")
+    inspect.square_at(spot(x, y))
+  })
+}
+
 // Returns the two cells that each red bar lies between, with the upper or the left one first.
 pub fn bars_in(picture: Str) -> List<(Square, Square)> {
   elements(picture, "pinch").map(element => {
