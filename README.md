@@ -71,5 +71,6 @@ examples, and check that:
 - The page is life size, and everything lies on it. The caption's width is estimated, since that
   depends on the viewer's font.
 
-Other tests run the command, and tell each style by its look on two square masks. They also check
-that `--out` never replaces a mask, and that a failed save leaves the old picture.
+Random masks are also painted, alone and side by side, to check that each line, dot and red mark can
+be seen. Other tests run the command, and tell each style by its look on two square masks. They also
+check that `--out` never replaces a mask, and that a failed save leaves the old picture.

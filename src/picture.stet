@@ -76,12 +76,9 @@ fn line_element(index: Int, curve: Curve, cell_size: CellSize) -> Html {
     """
 }
 
-fn start_element(curve: Curve, halo_radius: F64) -> Html {
-  x = number(curve.start().x)
-  y = number(curve.start().y)
+fn circle_at_start(curve: Curve, class: Str, radius: F64) -> Html {
   """
-    <circle class="halo" cx="{x}" cy="{y}" r="{number(halo_radius)}" fill-opacity="0.3"/>
-    <circle class="start" cx="{x}" cy="{y}" r="1.3"/>
+    <circle class="{class}" cx="{number(curve.start().x)}" cy="{number(curve.start().y)}" r="{number(radius)}"/>
 
     """
 }
@@ -114,14 +111,19 @@ pub fn svg(mask: Mask, design: Design, cell_size: CellSize) -> Text {
   height = margin + baseline + font_size * 1.5 + margin
   caption = summary(design, cell_size)
   lines = List.filled_by(design.curves.size, i => line_element(i, design.curves[i], cell_size))
-  starts = design.curves.map(curve => start_element(curve, halo_radius))
+  halos = design.curves.map(curve => circle_at_start(curve, "halo", halo_radius))
+  starts = design.curves.map(curve => circle_at_start(curve, "start", 1.3))
   unfilled = design.unfilled.map(cell => unfilled_element(cell))
   pinches = design.pinches.map(pinch => pinch_element(pinch))
+
+  // The halos lie under the rest and fade as a group, so that they hide nothing where they overlap.
   page: Html = """
     <svg xmlns="http://www.w3.org/2000/svg" width="{number(millimeters(width, cell_size))}mm" height="{number(millimeters(height, cell_size))}mm" viewBox="{-margin} {-margin} {number(width)} {number(height)}">
     <title>{caption}</title>
     <rect id="paper" x="{-margin}" y="{-margin}" width="{number(width)}" height="{number(height)}" fill="#ffffff"/>
     <path id="shape" fill="#f8f1e4" d="{shape_path(mask)}"/>
+    <g id="halos" fill="#0aa64b" opacity="0.3">
+    {halos}</g>
     <g id="unfilled" fill="#fbdad5" stroke="#c8402f" stroke-width="0.4">
     {unfilled}{pinches}</g>
     <g id="lines" fill="none" stroke="#1f2f54" stroke-width="0.8">
