@@ -335,21 +335,25 @@ test "the lines of a wide border of small patches can be seen" {
   expect paint.painting_of(picture).shows("line", path[path.size / 2])
 }
 
-// Every line, dot, cross and bar in these columns stands out from whatever else is painted there.
+// Returns the spots at this distance to the left and the right of the path's stride from point `i`.
+fn either_side(path: [Spot], i: Int, distance: F64) -> List<Spot> {
+  across = (path[i + 1] - path[i]).perpendicular()
+  [-distance, distance].map(side => path[i] + across * (side / across.length()))
+}
+
+// Every line, dot, cross and bar in these columns stands out from whatever else is painted there,
+// and the passes of a line don't run together.
 fn check_seen(picture: Str, left: Int, right: Int) {
   painting = paint.painting_of(picture)
-  dots = circles_in(picture, "start")
   var marks = List<(Text, Spot)>()
-  for line, path in paths_in(picture) {
-    for i in 0..path.size by 16 {
-      is_under_dot = (path[i] - dots[line].center).length() <= dots[line].radius
-      if not is_under_dot { marks.push(("line", path[i])) }
-    }
-
-    // A dot shows on both sides of its line.
-    across = (path[1] - path[0]).perpendicular()
-    for side in [-0.1, 0.1] {
-      marks.push(("start", path[0] + across * (side / across.length())))
+  for path in paths_in(picture) {
+    for at in either_side(path, 0, 0.1) { marks.push(("start", at)) }
+    for i in 0..path.size - 1 by 16 {
+      // The dot may cover the line, but not as far as the next pass.
+      if (path[i] - path[0]).length() > 0.2 { marks.push(("line", path[i])) }
+      if F64(left) <= path[i].x < F64(right) {
+        expect either_side(path, i, 0.06).all(at => not painting.shows("line", at))
+      }
     }
   }
 
