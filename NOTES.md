@@ -6,7 +6,8 @@
   2 by 2 block of the mask, wherever that block lies on the grid.
 - **What about two wide parts that are joined only by a narrow neck?** They can't share a line, and
   leaving one empty would skip usable cells. So each counts as a region and gets its own line, and
-  the neck is marked. A *region* is the cells of a chain of overlapping 2 by 2 blocks.
+  the neck is marked. A *region* is the cells of a chain of overlapping 2 by 2 blocks. The
+  alternative is a finer line that passes through necks one cell wide, nearer to their edges.
 - **How much tighter is a dark turn?** The spec doesn't say. Passes are half as far apart, no dark
   turn is wider than any light one, and dark turns are tighter on average. That makes dark spirals
   rather square. Rounder ones would turn more widely than a narrow light part does.
@@ -22,7 +23,7 @@
 ## Other rules
 - `--out` never replaces a file that holds a mask, whether it's the run's own or another. The run
   can't guard a file that isn't a mask until it's been filtered, or one that the shell opens by `>`
-  or `>>`.
+  or `>>`. An old file that can't be read isn't replaced either.
 - Tight turns reach half a cell beyond a dark cell, so a single dark cell still shows, but a light
   stripe that's one cell wide between dark cells doesn't.
 - No turn in a dark zone has a radius over 1/8 of a cell. None in a light zone has one under 1/4,

@@ -29,7 +29,8 @@ The caption gives the total length, which is also printed on standard error. Onl
 `lines` is meant to be sewn.
 
 The exit code is 1 for a bad mask, 2 for a bad option or a mask that can't be read, and 3 if the
-picture can't be written. A dark mask of 1,000 by 1,000 cells takes up to 15 seconds and 750 MB.
+picture can't be written. A closed pipe ends the run quietly with 141. A dark mask of 1,000 by 1,000
+cells takes up to 15 seconds and 750 MB.
 
 ## How it works
 `loops` puts a large loop on each crossing of the grid that has room, or four small ones next to a
@@ -54,10 +55,12 @@ Also proved:
 - The walk around each tree comes to an end.
 - The style, seed and cell size that the command reads are the ones that it passes on. What's done
   with them is only tested.
+- The file that `--out` names is saved only after a check has found no mask in it. The check itself
+  is only tested.
 
-The proofs don't rule out a panic or running out of memory. No rule of the design is checked at run
-time. The longer arguments are in src/proofs/, and src/stretches.stet defines what it means to be on
-a line.
+The proofs don't rule out a panic, running out of memory, or an endless loop outside the walk. No
+rule of the design is checked at run time. The longer arguments are in src/proofs/, and
+src/stretches.stet defines what it means to be on a line.
 
 Reading the mask, rounding, measuring, the styles and writing the SVG are only tested. So the tests
 read the finished SVG back, for every 3 by 3 mask, every light 4 by 4 mask, random masks and the
