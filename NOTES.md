@@ -1,16 +1,7 @@
 # Notes
 
 ## Open questions about the spec
-- **How narrow is too narrow?** The spec gives no width. The line keeps half a cell clear of the
-  mask's edge, so a part that's one cell wide has no room for it. A cell is *usable* if it's in some
-  2 by 2 block of the mask, wherever that block lies on the grid.
-- **What about two wide parts that are joined only by a narrow neck?** They can't share a line, and
-  leaving one empty would skip usable cells. So each counts as a region and gets its own line, and
-  the neck is marked. A *region* is the cells of a chain of overlapping 2 by 2 blocks. The
-  alternative is a finer line that passes through necks one cell wide, nearer to their edges.
-- **How much tighter is a dark turn?** The spec doesn't say. Passes are half as far apart, no dark
-  turn is wider than any light one, and dark turns are tighter on average. That makes dark spirals
-  rather square. Rounder ones would turn more widely than a narrow light part does.
+None.
 
 ## Rules that must always hold
 1. I never cut the thread inside a region: each one gets exactly one line, which ends where it began.
@@ -19,11 +10,20 @@
 4. Every usable cell is visited, and every other cell of the mask is marked as unfilled.
 5. Dark zones get tighter turns than light ones.
 6. The length that I'm told is the length that's drawn, and the starting point is where the line starts.
+7. The stitches keep the line's promises: one closed run per region with no jump inside, never
+   crossing or touching, never leaving my mask, visiting every usable cell.
+8. No stitch is longer than I asked, or shorter than 0.5 mm.
+9. The machine sews exactly what the picture shows, at that size and unmirrored.
 
 ## Other rules
-- `--out` never replaces a file that holds a mask, whether it's the run's own or another. The run
-  can't guard a file that isn't a mask until it's been filtered, or one that the shell opens by `>`
-  or `>>`. An old file that can't be read isn't replaced either.
+- A cell is *usable* if it's in some 2 by 2 block of the mask, wherever that block lies on the grid.
+- A *region* is the cells of a chain of overlapping 2 by 2 blocks. So a narrow neck separates two
+  regions, and is marked.
+- No dark turn is wider than any light one, and dark turns are tighter on average, so dark spirals
+  may be square. Turns are measured on the smooth line, which the stitches follow.
+- Neither `--out` nor `--stitches` replaces a file that holds a mask, whether it's the run's own or
+  another. The run can't guard a file that isn't a mask until it's been filtered, or one that the
+  shell opens by `>` or `>>`. An old file that can't be read isn't replaced either.
 - Tight turns reach half a cell beyond a dark cell, so a single dark cell still shows, but a light
   stripe that's one cell wide between dark cells doesn't.
 - No turn in a dark zone has a radius over 1/8 of a cell. None in a light zone has one under 1/4,
@@ -37,3 +37,5 @@
 - The page has a margin of one cell, or more on a very wide mask, so that a start's halo fits.
 - The same mask, options and seed always give the same picture.
 - The length is that of the line on the cloth, with no allowance for the bobbin or for thread ends.
+- The count of stitches leaves out the jumps, and the record that puts the needle down.
+- A point halfway between two tenths of a millimeter is rounded away from the origin.
