@@ -99,6 +99,15 @@ fn pinch_element(pinch: Pinch) -> Html {
     """
 }
 
+fn legend(design: Design) -> Text {
+  var text = "Start at a green dot."
+  if not design.unfilled.is_empty() or not design.pinches.is_empty() {
+    text.add(" Parts marked in red are too narrow to sew.")
+  }
+
+  text
+}
+
 pub fn svg(mask: Mask, design: Design, cell_size: CellSize) -> Text {
   inner_width = F64(max(mask.width(), min_page_cells) * cell_units)
   halo_radius = max(3.0, inner_width / 70.0)  // A start has to be easy to find on a large page too.
@@ -132,7 +141,7 @@ pub fn svg(mask: Mask, design: Design, cell_size: CellSize) -> Text {
     {starts}</g>
     <g id="caption" font-family="sans-serif" font-size="{number(font_size)}" fill="#1f2f54">
     <text x="0" y="{number(baseline)}">{caption}</text>
-    <text x="0" y="{number(baseline + font_size * 1.5)}" fill="#6b7280">Start at a green dot. Parts marked in red are too narrow to sew.</text>
+    <text x="0" y="{number(baseline + font_size * 1.5)}" fill="#6b7280">{legend(design)}</text>
     </g>
     </svg>
 

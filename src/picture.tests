@@ -297,6 +297,14 @@ test "a pinch between two regions is marked with a bar" {
   expect drawn("++\n++\n.++\n.++").contains("class=\"pinch\" d=\"M8 16 h8\"")
 }
 
+test "the caption mentions red marks only if there's a cross or a bar" {
+  expect drawn("++\n++").contains(">Start at a green dot.<")
+  for text in ["+++\n++", "++\n++++\n..++"] {
+    expect drawn(text)
+      .contains(">Start at a green dot. Parts marked in red are too narrow to sew.<")
+  }
+}
+
 test "a wide or a tall shape lies whole on a life-size page" {
   (width, height) = each((2, 2), (17, 3), (3, 17), (40, 25), (120, 2), (400, 2), (2, 400))
   cell_size = each(0.1, 12.7, 10_000.0)
