@@ -58,6 +58,16 @@ fn Turn.middle(self) -> Position {
   @from + chord / 2.0 - chord.perpendicular() * ((@angle / 4.0).tan() / 2.0)
 }
 
+fn Turn.length(self) -> F64 { @radius * @angle.abs() }
+
+// Returns the point that's this far around the turn.
+fn Turn.point_at(self, distance: F64) -> Position {
+  chord = @to - @from
+  to_center = chord / 2.0 + chord.perpendicular() / (2.0 * (@angle / 2.0).tan())
+  swept = @angle * distance / @length()
+  @from + to_center - to_center.rotate(vec2(swept.cos(), swept.sin()))
+}
+
 // The line starts halfway around its first turn, since either end may be outside the corner's cell.
 pub fn Curve.start(self) -> Position { @turns[0].middle() }
 
@@ -65,8 +75,32 @@ pub fn Curve.length(self) -> F64 {
   var length = 0.0
   for i, turn in @turns {
     next = @turns[(i + 1) % @turns.size]
-    length += turn.radius * turn.angle.abs() + (next.from - turn.to).length()
+    length += turn.length() + (next.from - turn.to).length()
   }
 
   length
+}
+
+// Finds a curve's points by their distance from its start. `marks` has the distance at which each
+// turn begins, which is negative for the first, and then the one at which the first comes again.
+pub type Ruler { turns: [Turn], marks: List<F64> }
+
+pub fn Ruler.new(curve: Curve) -> Ruler {
+  var marks: List<F64> = [-curve.turns[0].length() / 2.0]
+  for i, turn in curve.turns {
+    next = curve.turns[(i + 1) % curve.turns.size]
+    marks.push(marks[i] + turn.length() + (next.from - turn.to).length())
+  }
+
+  Ruler { turns: curve.turns, marks }
+}
+
+// The distance is from 0 to the curve's length.
+pub fn Ruler.point_at(self, distance: F64) -> Position {
+  i = @marks.partition_point(mark => mark <= distance) - 1
+  turn = @turns[i % @turns.size]
+  along = distance - @marks[i]
+  if along <= turn.length() { return turn.point_at(along) }
+  onward = @turns[(i + 1) % @turns.size].from - turn.to
+  turn.to + onward.normalize_or_zero() * (along - turn.length())
 }

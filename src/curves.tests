@@ -25,3 +25,25 @@ test "a turn to the left has a negative angle" {
   ell = curve_through([(0, 0), (4, 0), (4, 8), (12, 8), (12, 12), (0, 12)], :large)
   expect ell.turns.map(turn => turn.angle < 0.0) == [false, false, true, false, false, false]
 }
+
+test "a ruler measures clockwise from the start, around turns and along straights" {
+  square = curve_through([(0, 0), (40, 0), (40, 40), (0, 40)], :large)
+  ruler = Ruler(square)
+  (distance, point) = each(
+    (0.0, square.start()),
+    (1.25 * pi + 7.0, vec2(12.0, 0.0)),
+    (square.length() / 4.0, vec2(40.0 - square.start().x, square.start().y)),
+    (square.length(), square.start()),
+  )
+  expect (ruler.point_at(distance) - point).length() < 1e-9
+}
+
+test "a ruler moves evenly through turns to the left and the right" {
+  ell = curve_through([(0, 0), (4, 0), (4, 8), (9, 8), (12, 12), (0, 12)], each(Scale.all))
+  ruler = Ruler(ell)
+  step = ell.length() / 2000.0
+  for i in 0..2000 {
+    stride = ruler.point_at(F64(i + 1) * step) - ruler.point_at(F64(i) * step)
+    expect (stride.length() / step - 1.0).abs() < 1e-3
+  }
+}
