@@ -34,6 +34,18 @@ pub fn random_mask(width: Side, height: Side, seed: u32) -> Text {
   text
 }
 
+// Returns the mask whose cells are the digits of `code`, with a symbol for each digit.
+pub fn numbered_mask(code: Int, width: Int, height: Int, symbols: Str) -> Text {
+  var text = "", left = code
+  for cell in 1..=width * height {
+    text.push(symbols[left % symbols.size])
+    left /= symbols.size
+    if cell % width == 0 { text.add("\n") }
+  }
+
+  text
+}
+
 pub fn cells_of(text: Str) -> Set<Square> {
   var cells = Set<Square>()
   for y, row in text.lines() {
@@ -107,10 +119,10 @@ pub fn bends_of(path: [Spot]) -> List<F64> {
   })
 }
 
-fn keeps_clear_of_edge(cells: Set<Square>, spot: Spot) -> Bool {
+pub fn keeps_clear_of_edge(cells: Set<Square>, spot: Spot, margin: F64 = 0.5) -> Bool {
   around(square_at(spot)).all(((x, y)) => {
     nearest = spot.max(vec2(F64(x), F64(y))).min(vec2(F64(x + 1), F64(y + 1)))
-    (nearest - spot).length() >= 0.5 or cells.has((x, y))
+    (nearest - spot).length() >= margin or cells.has((x, y))
   })
 }
 
@@ -139,6 +151,13 @@ fn keeps_apart(paths: [List<Spot>]) -> Bool {
   true
 }
 
+// Whether each region has one path, which visits all of its cells and no others.
+pub fn visits_each_region(text: Str, paths: [List<Spot>]) -> Bool {
+  visited = paths.map(path => Set.of(path.map(spot => square_at(spot))))
+  regions = regions_of(text)
+  paths.size == regions.size and regions.all(region => visited.has(region))
+}
+
 pub type Fault = open | outside | touches | wrong_cells
 
 // Returns the first rule that the lines break. Each path has a point at every `step` or sooner.
@@ -147,12 +166,7 @@ pub fn fault_in(text: Str, paths: [List<Spot>]) -> Fault? {
   cells = cells_of(text)
   if paths.any(path => path.any(spot => not keeps_clear_of_edge(cells, spot))) { return :outside }
   if not keeps_apart(paths) { return :touches }
-  visited = paths.map(path => Set.of(path.map(spot => square_at(spot))))
-  regions = regions_of(text)
-  if paths.size != regions.size or regions.any(region => not visited.has(region)) {
-    return :wrong_cells
-  }
-
+  if not visits_each_region(text, paths) { return :wrong_cells }
   none
 }
 

@@ -201,29 +201,21 @@ test "any tree's lines keep the rules once they're rounded" (width: Side, height
   expect inspect.fault_in(text, paths_in(picture)) is none
 }
 
-// Returns the mask whose cells are the digits of `code`, with a symbol for each digit.
-fn numbered_mask(code: Int, width: Int, height: Int, symbols: Str) -> Text {
-  var text = "", left = code
-  for cell in 1..=width * height {
-    text.push(symbols[left % symbols.size])
-    left /= symbols.size
-    if cell % width == 0 { text.add("\n") }
-  }
-
-  text
-}
-
 test "every 3 by 3 mask keeps the rules" {
   set_time_limit(120s)
   for code in 1..Int(3).pow(9) {
-    check_rules(numbered_mask(code, 3, 3, ".+#"), Style.all[code / 7 % Style.all.size], code)
+    check_rules(
+      inspect.numbered_mask(code, 3, 3, ".+#"),
+      Style.all[code / 7 % Style.all.size],
+      code,
+    )
   }
 }
 
 test "every light 4 by 4 mask keeps the rules" {
   set_time_limit(120s)
   for code in 1..1 << 16 {
-    check_rules(numbered_mask(code, 4, 4, ".+"), Style.all[code % Style.all.size], code)
+    check_rules(inspect.numbered_mask(code, 4, 4, ".+"), Style.all[code % Style.all.size], code)
   }
 }
 

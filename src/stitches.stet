@@ -1,0 +1,124 @@
+// Picks the needle holes along each smooth line.
+import ./curves { Curve, Position, Ruler }
+import ./grid { cell_units }
+import ./hoop { Hole, Hoop, steps_per_mm }
+
+// The longest stitch, in millimeters.
+pub type StitchLength = F64 where 1.0 <= it <= 12.0, "must be from 1 to 12 millimeters"
+
+// In millimeters. With a smaller cell, the shortest stitch may not get around a dark turn.
+pub const min_cell_size = 5.0
+
+// A stitch of fewer steps breaks the thread.
+const min_steps = 5
+
+// How far a stitch and its piece of the smooth line may be from each other, in the grid's units.
+// Passes are more than twice this far apart, and each usable cell is entered more deeply than this.
+// That's why the stitches keep the line's promises.
+const max_stray = F64(cell_units) / 16.0
+
+// The holes of one line, in the order that they're sewn. The last is the first again.
+pub data Run { holes: List<Hole> }
+
+pub data Sewing { hoop: Hoop, runs: List<Run> }
+
+// A smooth line with evenly spaced stops, any of which may become a hole. Stop 0 is its start, and
+// so is stop `end`. `spacing` is in the grid's units, and `max_steps` is the longest stitch.
+type Track { ruler: Ruler, hoop: Hoop, end: Int, spacing: F64, max_steps: F64 }
+
+// Stops are half a step apart, so that nearly every hole that the line rounds to is on offer.
+const stops_per_step = 2.0
+
+fn whole(value: F64) -> Int { value.to_int() else panic("a line's length is finite") }
+
+fn Track.new(curve: Curve, hoop: Hoop, longest: StitchLength) -> Track {
+  length = curve.length()
+  end = whole(length * hoop.steps_per_unit * stops_per_step) + 1
+  Track {
+    ruler: Ruler(curve),
+    hoop,
+    end,
+    spacing: length / F64(end),
+    max_steps: longest * steps_per_mm,
+  }
+}
+
+fn Track.hole(self, stop: Int) -> Hole {
+  @hoop.nearest_hole(@ruler.point_at(if stop == @end { 0.0 } else { F64(stop) * @spacing }))
+}
+
+fn squared_steps(from: Hole, to: Hole) -> Int {
+  (to.x - from.x) * (to.x - from.x) + (to.y - from.y) * (to.y - from.y)
+}
+
+fn distance_to_stitch(at: Position, from: Position, to: Position) -> F64 {
+  way = to - from
+  along = (at - from).dot(way)
+  if along <= 0.0 { return (at - from).length() }
+  if along >= way.length_squared() { return (at - to).length() }
+  way.cross(at - from).abs() / way.length()
+}
+
+// Whether all of the line between two stops is near the stitch that joins their holes. The line
+// goes from one end of the stitch to the other, so all of the stitch is then near the line too.
+fn Track.stays_near(self, from: Int, to: Int) -> Bool {
+  (first, last) = (@hoop.position(@hole(from)), @hoop.position(@hole(to)))
+  var distance = F64(from) * @spacing
+  while distance < F64(to) * @spacing {
+    // The line has to travel at least `slack` to stray too far, so that much needs no look.
+    slack = max_stray - distance_to_stitch(@ruler.point_at(distance), first, last)
+    if slack < max_stray / 10.0 { return false }
+    distance += slack
+  }
+
+  true
+}
+
+fn Track.reaches(self, from: Int, to: Int) -> Bool {
+  F64(squared_steps(@hole(from), @hole(to))) <= @max_steps * @max_steps and @stays_near(from, to)
+}
+
+fn Track.can_stitch(self, from: Int, to: Int) -> Bool {
+  squared_steps(@hole(from), @hole(to)) >= min_steps * min_steps and @reaches(from, to)
+}
+
+// Returns a stop at the limit of a stitch's reach, and at most one full stitch along the line.
+fn Track.farthest(self, from: Int) -> Int {
+  var near = from, far = min(from + whole(@max_steps * stops_per_step), @end)
+  if @reaches(from, far) { return far }
+  while far - near > 1 {
+    middle = (near + far) / 2
+    if @reaches(from, middle) { near = middle } else { far = middle }
+  }
+
+  near
+}
+
+// Makes each stitch as long as it can. That may leave too short a last one, so at a stop from which
+// no stitch leads on, this unpicks the stitch before and tries a shorter one.
+fn Track.stops(self) -> List<Int> {
+  var stops: List<Int> = [0], dead_ends = Set<Int>(), next = @farthest(0)
+  loop {
+    from = stops.last() else panic("a line on a large enough cell can be stitched")
+    if from == @end { return stops }
+    if next == from {
+      dead_ends.add(from)
+      _ = stops.pop()
+    } else if not dead_ends.has(next) and @can_stitch(from, next) {
+      stops.push(next)
+      next = @farthest(next)
+    } else {
+      next -= 1
+    }
+  }
+}
+
+fn run_along(curve: Curve, hoop: Hoop, longest: StitchLength) -> Run {
+  track = Track(curve, hoop, longest)
+  Run { holes: track.stops().map(stop => track.hole(stop)) }
+}
+
+// The hoop's cell has to be `min_cell_size` or more.
+pub fn sew(curves: [Curve], hoop: Hoop, longest: StitchLength) -> Sewing {
+  Sewing { hoop, runs: curves.map(curve => run_along(curve, hoop, longest)) }
+}
