@@ -22,6 +22,25 @@ pub data Run { holes: List<Hole> }
 
 pub data Sewing { hoop: Hoop, runs: List<Run> }
 
+// How many steps the holes reach from the origin, on each side.
+pub data Reach { right: Int = 0, left: Int = 0, up: Int = 0, down: Int = 0 }
+
+pub fn reach_of(runs: [Run]) -> Reach {
+  var reach = Reach {}
+  for run in runs {
+    for hole in run.holes {
+      reach = Reach {
+        right: max(reach.right, hole.x),
+        left: max(reach.left, -hole.x),
+        up: max(reach.up, hole.y),
+        down: max(reach.down, -hole.y),
+      }
+    }
+  }
+
+  reach
+}
+
 // A smooth line with evenly spaced stops, any of which may become a hole. Stop 0 is its start, and
 // so is stop `end`. `spacing` is in the grid's units, and `max_steps` is the longest stitch.
 type Track { ruler: Ruler, hoop: Hoop, end: Int, spacing: F64, max_steps: F64 }
