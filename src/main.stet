@@ -27,7 +27,7 @@ claim before design.fill(_, style, seed) {
   }
 }
 
-claim before picture.svg(_, _, cell_size) {
+claim before picture.svg(_, _, cell_size, _) {
   any cli.read<Options>(_, _, _, _, _) returned options { identical(cell_size, options.cell_size) }
 }
 
@@ -77,6 +77,6 @@ fn main() -> u8 {
     }
   }
 
-  io.print_error(picture.summary(filled, options.cell_size))
+  io.print_error(picture.summary(filled, options.cell_size, none))
   0
 }

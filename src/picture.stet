@@ -3,7 +3,9 @@ import markup
 import ./curves { Curve, Position, Turn }
 import ./design { Design }
 import ./grid { cell_units }
+import ./hoop { Hoop, steps_per_mm }
 import ./mask { Cell, Mask, Pinch }
+import ./stitches { Run, Sewing }
 
 // The side of a cell, in millimeters.
 pub type CellSize = F64 where 0.1 <= it <= 10_000.0, "must be from 0.1 to 10000 millimeters"
@@ -11,9 +13,17 @@ pub type CellSize = F64 where 0.1 <= it <= 10_000.0, "must be from 0.1 to 10000 
 // The page is never narrower than this many cells, so that its caption can be read.
 const min_page_cells = 16
 
-fn number(value: F64) -> Text { value.to_fixed(3).without_trailing_zeros() }
+// Decimal places. A hole needs more, or on a large cell it would be drawn several steps off.
+const usual_places = 3
+const hole_places = 6
 
-fn pair(at: Position) -> Text { "{number(at.x)} {number(at.y)}" }
+fn number(value: F64, places: Int = usual_places) -> Text {
+  value.to_fixed(places).without_trailing_zeros()
+}
+
+fn pair(at: Position, places: Int = usual_places) -> Text {
+  "{number(at.x, places)} {number(at.y, places)}"
+}
 
 fn millimeters(units: F64, cell_size: CellSize) -> F64 { units / F64(cell_units) * cell_size }
 
@@ -22,9 +32,29 @@ fn length_text(units: F64, cell_size: CellSize) -> Text {
   if length < 1000.0 { "{length.to_fixed(1)} mm" } else { "{(length / 1000.0).to_fixed(3)} m" }
 }
 
-pub fn summary(design: Design, cell_size: CellSize) -> Text {
-  length = length_text(design.curves.sum(curve => curve.length()), cell_size)
+// With stitches, every length is theirs.
+fn line_lengths(design: Design, sewing: Sewing?) -> List<F64> {
+  stitched = sewing else return design.curves.map(curve => curve.length())
+  stitched.runs.map(run => run.length(stitched.hoop))
+}
+
+// The smallest rectangle that's centered on the origin and holds every hole.
+fn hoop_text(runs: [Run]) -> Text {
+  reach = stitches.reach_of(runs)
+  width = F64(2 * max(reach.left, reach.right)) / steps_per_mm
+  height = F64(2 * max(reach.up, reach.down)) / steps_per_mm
+  "{width.to_fixed(1)} by {height.to_fixed(1)} mm"
+}
+
+pub fn summary(design: Design, cell_size: CellSize, sewing: Sewing?) -> Text {
+  length = length_text(line_lengths(design, sewing).sum(), cell_size)
   var text = "{design.curves.size.with_noun("line", "lines")}, total length {length}"
+  if sewing is some(stitched) {
+    text.add(
+      ", {stitched.runs.sum(run => run.stitch_count())} stitches, hoop {hoop_text(stitched.runs)}"
+    )
+  }
+
   if not design.unfilled.is_empty() {
     text.add(", {design.unfilled.size.with_noun("cell", "cells")} unfilled")
   }
@@ -69,16 +99,48 @@ fn curve_path(curve: Curve) -> Text {
   path
 }
 
-fn line_element(index: Int, curve: Curve, cell_size: CellSize) -> Html {
+fn run_path(run: Run, hoop: Hoop) -> Text {
+  var path = ""
+  for i, hole in run.holes {
+    path.add("{if i == 0 { "M" } else { " L" }}{pair(hoop.position(hole), hole_places)}")
+  }
+
+  path.add(" Z")
+  path
+}
+
+fn line_path(design: Design, sewing: Sewing?, index: Int) -> Text {
+  stitched = sewing else return curve_path(design.curves[index])
+  run_path(stitched.runs[index], stitched.hoop)
+}
+
+fn line_element(index: Int, path: Str, length: Str) -> Html {
   """
-    <path class="line" d="{curve_path(curve)}"><title>Line {index + 1}: {length_text(curve.length(), cell_size)}</title></path>
+    <path class="line" d="{path}"><title>Line {index + 1}: {length}</title></path>
 
     """
 }
 
-fn circle_at_start(curve: Curve, class: Str, radius: F64) -> Html {
+fn circle(at: Position, places: Int, class: Str, radius: F64) -> Html {
   """
-    <circle class="{class}" cx="{number(curve.start().x)}" cy="{number(curve.start().y)}" r="{number(radius)}"/>
+    <circle class="{class}" cx="{number(at.x, places)}" cy="{number(at.y, places)}" r="{number(radius)}"/>
+
+    """
+}
+
+fn circles_at_starts(design: Design, sewing: Sewing?, class: Str, radius: F64) -> List<Html> {
+  match sewing {
+    some(stitched) => stitched.runs.map(
+      run => circle(stitched.hoop.position(run.holes[0]), hole_places, class, radius)
+    )
+    none => design.curves.map(curve => circle(curve.start(), usual_places, class, radius))
+  }
+}
+
+fn origin_element(sewing: Sewing?, arm: F64) -> Html {
+  at = sewing?.hoop.origin else return ""
+  """
+    <path id="origin" class="origin" d="M{number(at.x - arm)} {number(at.y)}h{number(2.0 * arm)}M{number(at.x)} {number(at.y - arm)}v{number(2.0 * arm)}" fill="none" stroke="#0066ff" stroke-width="0.6"/>
 
     """
 }
@@ -99,8 +161,12 @@ fn pinch_element(pinch: Pinch) -> Html {
     """
 }
 
-fn legend(design: Design) -> Text {
+fn legend(design: Design, sewing: Sewing?) -> Text {
   var text = "Start at a green dot."
+  if sewing is not none {
+    text.add(" The blue cross is the origin: center the hoop on it.")
+  }
+
   if not design.unfilled.is_empty() or not design.pinches.is_empty() {
     text.add(" Parts marked in red are too narrow to sew.")
   }
@@ -108,20 +174,28 @@ fn legend(design: Design) -> Text {
   text
 }
 
-pub fn svg(mask: Mask, design: Design, cell_size: CellSize) -> Text {
+pub fn svg(mask: Mask, design: Design, cell_size: CellSize, sewing: Sewing? = none) -> Text {
   inner_width = F64(max(mask.width(), min_page_cells) * cell_units)
   halo_radius = max(3.0, inner_width / 70.0)  // A start has to be easy to find on a large page too.
 
   // A start is at least half a cell inside the shape, and the rest of its halo needs room.
   margin = max(F64(cell_units), (halo_radius - F64(cell_units / 2)).ceil())
   width = inner_width + 2.0 * margin
-  font_size = width / 45.0
+  caption = summary(design, cell_size, sewing)
+  explanation = legend(design, sewing)
+
+  // The rows about stitches are longer, and have to be fitted to the page.
+  ems = if sewing is none { 45.0 } else { 0.65 * F64(max(caption.size, explanation.size)) }
+  font_size = width / ems
   baseline = F64(mask.height() * cell_units) + margin / 2.0 + font_size * 1.5
-  height = margin + baseline + font_size * 1.5 + margin
-  caption = summary(design, cell_size)
-  lines = List.filled_by(design.curves.size, i => line_element(i, design.curves[i], cell_size))
-  halos = design.curves.map(curve => circle_at_start(curve, "halo", halo_radius))
-  starts = design.curves.map(curve => circle_at_start(curve, "start", 1.3))
+  var height = margin + baseline + font_size * 1.5 + margin
+  if sewing is not none { height = height.ceil() }  // A rounded fraction would change the scale.
+
+  lengths = line_lengths(design, sewing).map(length => length_text(length, cell_size))
+  lines =
+    List.filled_by(lengths.size, i => line_element(i, line_path(design, sewing, i), lengths[i]))
+  halos = circles_at_starts(design, sewing, "halo", halo_radius)
+  starts = circles_at_starts(design, sewing, "start", 1.3)
   unfilled = design.unfilled.map(cell => unfilled_element(cell))
   pinches = design.pinches.map(pinch => pinch_element(pinch))
 
@@ -135,13 +209,13 @@ pub fn svg(mask: Mask, design: Design, cell_size: CellSize) -> Text {
     {halos}</g>
     <g id="unfilled" fill="#fbdad5" stroke="#c8402f" stroke-width="0.4">
     {unfilled}{pinches}</g>
-    <g id="lines" fill="none" stroke="#1f2f54" stroke-width="0.8">
+    {origin_element(sewing, halo_radius)}<g id="lines" fill="none" stroke="#1f2f54" stroke-width="0.8">
     {lines}</g>
     <g id="starts" fill="#0aa64b">
     {starts}</g>
     <g id="caption" font-family="sans-serif" font-size="{number(font_size)}" fill="#1f2f54">
     <text x="0" y="{number(baseline)}">{caption}</text>
-    <text x="0" y="{number(baseline + font_size * 1.5)}" fill="#6b7280">{legend(design)}</text>
+    <text x="0" y="{number(baseline + font_size * 1.5)}" fill="#6b7280">{explanation}</text>
     </g>
     </svg>
 

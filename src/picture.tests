@@ -6,6 +6,7 @@ import ./inspect { Side, Spot, Square }
 import ./lines { follow }
 import ./loops
 import ./paint
+import ./sewn
 import ./splices
 import ./readback { Arc, attribute, between, circles_in, elements, paths_in, spot }
 import ./styles { Style }
@@ -384,4 +385,59 @@ test "all that's drawn can be seen, however wide and crowded the page is" (
   rows = inspect.random_mask(width, height, seed).lines().map(row => "{row}.".repeat(copies))
   left = copies / 2 * (width.cells + 1)
   check_seen(drawn(rows.join("\n"), style, seed), left, left + width.cells)
+}
+
+fn drawn_with_stitches(text: Str, cell_size: CellSize, seed: Int = 1) -> (Text, Sewing) {
+  shape = mask.parse(text)
+  filled = design.fill(shape, :wander, seed)
+  sewing = stitches.sew(filled.curves, Hoop(shape, cell_size), 12.0)
+  (svg(shape, filled, cell_size, sewing), sewing)
+}
+
+// The picture shows each hole to 0.001 mm, and its dots and lengths are those of the stitches.
+fn check_stitched(text: Str, cell_size: CellSize, seed: Int) {
+  (picture, sewing) = drawn_with_stitches(text, cell_size, seed)
+  origin = sewn.origin_of(text)
+  expect readback.origin_in(picture) == origin and picture.contains("blue cross is the origin")
+
+  shown = readback.holes_in(picture)
+  expect shown.map(run => run.size) == sewing.runs.map(run => run.holes.size)
+  for line, run in sewing.runs {
+    for i, at in sewn.spots_of(run.holes.map(hole => (hole.x, hole.y)), origin, cell_size) {
+      expect (shown[line][i] - at).length() * cell_size < 0.001
+    }
+  }
+
+  expect circles_in(picture, "start").map(dot => dot.center) == shown.map(run => run[0])
+  check_lengths(picture, shown, cell_size)
+  check_page(text, picture, shown, cell_size)
+  page = readback.page_of(picture)
+  expect (page.millimeters - page.size * cell_size).length() < 0.001
+}
+
+test "any mask's stitches are drawn as they're sewn" (width: Side, height: Side, seed: u32) {
+  check_stitched(inspect.random_mask(width, height, seed), each(5.0, 12.7), seed)
+}
+
+test "stitches are drawn exactly on a huge cell or a wide page" {
+  check_stitched("+++\n++", 9999.9, 1)
+  check_stitched("{"+++.+.".repeat(400)}\n".repeat(3), 7.3, 1)
+}
+
+test "the hoop is centered on the origin, even if the stitches aren't" {
+  (picture, _) = drawn_with_stitches("++++++++++\n" + "++++\n".repeat(3) + "+\n", 40.0)
+  expect between(picture, "<title>", "<")
+    .ends_with(" stitches, hoop 340.0 by 140.0 mm, 7 cells unfilled")
+}
+
+test "the blue cross can be seen, and hides no stitch" {
+  text = each("++\n++", "####\n".repeat(4), "++\n++++\n..++")
+  (picture, _) = drawn_with_stitches(text, 10.0)
+  painting = paint.painting_of(picture)
+  expect painting.shows("origin", sewn.origin_of(text))
+  for path in paths_in(picture) {
+    expect path.all(at => (at - path[0]).length() < 0.2 or painting.shows("line", at))
+  }
+
+  expect not drawn(text).contains("origin")
 }

@@ -68,6 +68,26 @@ fn strokes_in(picture: Str) -> List<Stroke> {
   })
 }
 
+// Returns the ends of the stitches of each line, which has to have only straight parts.
+pub fn holes_in(picture: Str) -> List<List<Spot>> {
+  elements(picture, "line").map(element => {
+    between(element, " d=\"M", " Z\"").split('L').map(hole => {
+      [x, y] = hole.words().list() else panic("{hole} isn't a hole")
+      spot(x, y)
+    })
+  })
+}
+
+// Returns the spot where the blue cross's two strokes halve each other.
+pub fn origin_in(picture: Str) -> Spot {
+  [element] = elements(picture, "origin") else panic("not one cross")
+  path = attribute(element, "d")
+  ["", left, y, width, x, top, height] =
+    path.split_in(ascii_set(" Mhv")).list() else panic("{path} isn't a cross")
+  expect (spot(left, top) + spot(width, height) / 2.0 - spot(x, y)).length() < 0.001
+  spot(x, y)
+}
+
 // Whether a length such as "31.4 mm" or "3.142 m" is that of these paths, on cells of this size.
 pub fn is_length_of(stated: Str, paths: [List<Spot>], cell_size: F64) -> Bool {
   (millimeters, rounding) = match stated.words().list() {

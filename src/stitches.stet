@@ -20,6 +20,19 @@ const max_stray = F64(cell_units) / 16.0
 // The holes of one line, in the order that they're sewn. The last is the first again.
 pub data Run { holes: List<Hole> }
 
+pub fn Run.stitch_count(self) -> Int { @holes.size - 1 }
+
+fn squared_steps(from: Hole, to: Hole) -> Int {
+  (to.x - from.x) * (to.x - from.x) + (to.y - from.y) * (to.y - from.y)
+}
+
+// In the grid's units.
+pub fn Run.length(self, hoop: Hoop) -> F64 {
+  var steps = 0.0
+  for i in 1..@holes.size { steps += F64(squared_steps(@holes[i - 1], @holes[i])).sqrt() }
+  steps / hoop.steps_per_unit
+}
+
 pub data Sewing { hoop: Hoop, runs: List<Run> }
 
 // How many steps the holes reach from the origin, on each side.
@@ -64,10 +77,6 @@ fn Track.new(curve: Curve, hoop: Hoop, longest: StitchLength) -> Track {
 
 fn Track.hole(self, stop: Int) -> Hole {
   @hoop.nearest_hole(@ruler.point_at(if stop == @end { 0.0 } else { F64(stop) * @spacing }))
-}
-
-fn squared_steps(from: Hole, to: Hole) -> Int {
-  (to.x - from.x) * (to.x - from.x) + (to.y - from.y) * (to.y - from.y)
 }
 
 fn distance_to_stitch(at: Position, from: Position, to: Position) -> F64 {
