@@ -37,5 +37,9 @@ None.
 - The page has a margin of one cell, or more on a very wide mask, so that a start's halo fits.
 - The same mask, options and seed always give the same picture.
 - The length is that of the line on the cloth, with no allowance for the bobbin or for thread ends.
-- The count of stitches leaves out the jumps, and the record that puts the needle down.
+- The count of stitches leaves out the jumps, and the record that puts the needle down. It's written
+  without commas.
 - A point halfway between two tenths of a millimeter is rounded away from the origin.
+- The stitch file is put in place last. If its place is bad, no picture is written. If the disk fills
+  up or fails at that last step, the new picture may stand beside the old stitch file.
+- Without `--out`, nothing stops `--stitches` from naming the place where standard output goes.

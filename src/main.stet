@@ -1,23 +1,39 @@
 // oneline MASK [-o FILE] [--style STYLE] [--cell-size MM] [--seed N]
+//   [--stitches FILE [--stitch-length MM]]
 import cli
+import file_details
 import io
-import ./design
-import ./mask
+import ./design { Design }
+import ./dst
+import ./hoop { Hoop }
+import ./mask { Mask }
 import ./picture { CellSize }
+import ./stitches { Sewing, StitchLength, min_cell_size }
 import ./styles { Style }
+
+const default_stitch_length = 2.5
 
 // Fills a shape with one closed, winding line, and draws it as SVG.
 // The mask is text: # is a dark cell, + is a light one, and . or a space is outside the shape.
 data Options {
-  mask: cli.FileOrDash,        // the mask, or - for standard input
-  out: cli.File?,              // save the SVG here instead of printing it
-  style: Style = :spirals,     // how the line winds
-  cell_size: CellSize = 10.0,  // the side of a cell, in millimeters
-  seed: Int = 1,               // another number gives another design
+  mask: cli.FileOrDash,          // the mask, or - for standard input
+  out: cli.File?,                // save the SVG here instead of printing it
+  style: Style = :spirals,       // how the line winds
+  cell_size: CellSize = 10.0,    // the side of a cell, in millimeters
+  seed: Int = 1,                 // another number gives another design
+  stitches: cli.File?,           // also save a Tajima DST file here, and draw its stitches
+  stitch_length: StitchLength?,  // the longest stitch, in millimeters (2.5 by default)
 }
+  where stitches is not none or stitch_length is none, "--stitch-length needs --stitches",
+    stitches is none or cell_size >= min_cell_size, "--cell-size must be 5 or more with --stitches"
 
 Options is cli.Cli {
-  mask as "MASK", out as "-o --out FILE", style as "-s --style", cell_size as "-c --cell-size MM"
+  mask as "MASK",
+  out as "-o --out FILE",
+  style as "-s --style",
+  cell_size as "-c --cell-size MM",
+  stitches as "--stitches FILE",
+  stitch_length as "--stitch-length MM"
 }
 
 // The design and the picture are made with the options that were given.
@@ -52,12 +68,80 @@ fn holds_mask(file: Path) -> Bool {
   has_cells
 }
 
-type OverwritesMask {}
+table Clash        | message: LogLine {
+  out_is_mask      | "--out would overwrite a mask"
+  stitches_is_mask | "--stitches would overwrite a mask"
+  same_file        | "--stitches names the same file as --out"
+}
+
+type NothingToSew {}
+type PictureError { problem: io.Error }
 
 // This goes by what's in the file, since a pipe doesn't say where the run's own mask came from.
+fn check_out(out: Path?) {
+  file = out else return
+  is_mask = holds_mask(file) catch problem { fail PictureError { problem } }
+  if is_mask { fail Clash.out_is_mask }
+}
+
+// Only `is_within` can compare files that don't exist yet, and only `is_same_file` sees hard links.
+// Neither follows a link to a file that doesn't exist yet, as a save would.
+fn are_one_file(out: Path, stitch_file: Path) -> Bool {
+  a = file_details.resolve_link(out) catch problem { fail PictureError { problem } }
+  b = file_details.resolve_link(stitch_file)
+  io.is_same_file(a, b) or (io.is_within(a, b) and io.is_within(b, a))
+}
+
 fn write_picture(out: Path?, svg: Str) {
-  if out is some(file) and holds_mask(file) { fail OverwritesMask {} }
-  io.save_or_print(out, add => add(svg))
+  check_out(out)
+  io.save_or_print(out, add => add(svg)) catch problem { fail PictureError { problem } }
+}
+
+fn write_both(out: Path?, svg: Str, stitch_file: Path, contents: [u8]) {
+  check_out(out)
+  if holds_mask(stitch_file) { fail Clash.stitches_is_mask }
+  if out is some(file) and are_one_file(file, stitch_file) { fail Clash.same_file }
+
+  // The stitch file is begun first and put in place last. So a bad place for it is found before the
+  // picture is touched, and a picture that fails leaves the old stitch file.
+  io.save_or_print(stitch_file, add => {
+    add(contents)
+    if out is none {
+      // Any other way of printing would let a closed pipe end the run quietly, with nothing saved.
+      io.write_stdout(svg) catch problem { fail PictureError { problem } }
+    } else {
+      write_picture(out, svg)
+    }
+  })
+}
+
+fn sew(shape: Mask, filled: Design, options: Options) -> Sewing {
+  if filled.curves.is_empty() { fail NothingToSew {} }
+  hoop = Hoop(shape, options.cell_size)
+  longest = options.stitch_length else default_stitch_length
+
+  // The encoder would refuse these too, but there may be more of them than fit in memory.
+  if stitches.fewest(filled.curves, hoop, longest) > dst.max_records { fail dst.TooLarge.records }
+  stitches.sew(filled.curves, hoop, longest)
+}
+
+// Returns the summary.
+fn write_outputs(shape: Mask, filled: Design, options: Options) -> Text {
+  out = options.out?.path()
+  stitch_file = options.stitches else {
+    write_picture(out, picture.svg(shape, filled, options.cell_size))
+    return picture.summary(filled, options.cell_size, none)
+  }
+
+  sewing = sew(shape, filled, options)
+  contents = dst.encode(sewing.runs)
+  write_both(
+    out,
+    picture.svg(shape, filled, options.cell_size, sewing),
+    stitch_file.path(),
+    contents,
+  )
+  picture.summary(filled, options.cell_size, sewing)
 }
 
 fn main() -> u8 {
@@ -70,13 +154,16 @@ fn main() -> u8 {
   }
 
   filled = design.fill(shape, options.style, options.seed)
-  write_picture(options.out?.path(), picture.svg(shape, filled, options.cell_size)) catch e {
+  summary = write_outputs(shape, filled, options) catch e {
     return match e {
-      OverwritesMask(_) => cli.report(cli.invalid("oneline", "--out would overwrite a mask"))
-      io.Error(problem) => io.report(3, "oneline: couldn't write the picture: {problem}")
+      NothingToSew(_) => io.report(1, "oneline: nothing to sew: all of the shape is too narrow")
+      Clash(clash) => cli.report(cli.invalid("oneline", clash.message))
+      dst.TooLarge(problem) => io.report(2, "oneline: {problem}")
+      PictureError(failed) => io.report(3, "oneline: couldn't write the picture: {failed.problem}")
+      io.Error(problem) => io.report(3, "oneline: couldn't write the stitch file: {problem}")
     }
   }
 
-  io.print_error(picture.summary(filled, options.cell_size, none))
+  io.print_error(summary)
   0
 }

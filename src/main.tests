@@ -1,8 +1,12 @@
 // These tests run the real main on a simulated machine.
 import math { tau }
-import server/scenarios { CommandResult, check_all_or_nothing, read_file, run_command, write_file }
+import server/scenarios {
+  CommandResult, check_all_or_nothing, read_file, read_file_bytes, run_command, write_file,
+}
 import ./inspect { Side }
+import ./machine
 import ./readback
+import ./sewn { Tenths }
 
 const kite = "++\n++##\n"
 const square = "++++++\n".repeat(6)
@@ -13,6 +17,7 @@ fn with_tool(scene: fn()) {
     ("square", square),
     ("typo", "##\n#x\n"),
     ("old.svg", "an old picture"),
+    ("old.dst", "old stitches"),
   ]
   scenarios.run(main, autostart: false, files: files, scene)
 }
@@ -147,4 +152,151 @@ test "a picture that can't be saved exits with 3" with scenarios {
 
 test "whatever fails, the saved picture is the old one or the new one" with scenarios {
   with_tool(() => check_all_or_nothing("kite -o old.svg"))
+}
+
+fn saved_runs(name: Str) -> List<List<Tenths>> {
+  machine.runs_in(read_file_bytes(name) else panic("{name} wasn't saved"))
+}
+
+// Judges the saved stitches by the smooth line, and the picture and the summary by those stitches.
+// Returns their average length in millimeters.
+fn check_sewn(text: Str, options: Str, cell_size: F64, longest: F64?) -> F64 {
+  length_option = longest.map(length => " --stitch-length {length}") else ""
+  ran = run_command("- {options} --stitches old.dst{length_option}", input: text)
+  expect ran.exit_code == 0
+  runs = saved_runs("old.dst")
+  smooth = readback.paths_in(run_command("- {options}", input: text).stdout)
+  sewn.check_runs(text, runs, smooth, cell_size, longest else 2.5)
+
+  page = readback.page_of(ran.stdout)
+  (origin, shown) = (readback.origin_in(ran.stdout), readback.holes_in(ran.stdout))
+  expect shown.map(run => run.size) == runs.map(run => run.size)
+  for line, run in runs {
+    for i, (x, y) in run {
+      printed = (shown[line][i] - origin).times(page.millimeters).over(page.size)
+      expect (printed.x - F64(x) / 10.0).abs() < 0.002 and (printed.y + F64(y) / 10.0).abs() < 0.002
+    }
+  }
+
+  holes = runs.flat_map(run => copy run[1..])
+  width = F64(holes.map(hole => hole.0.abs()).max() else 0) / 5.0
+  height = F64(holes.map(hole => hole.1.abs()).max() else 0) / 5.0
+  expect ran.stderr.contains(
+    "m, {holes.size} stitches, hoop {width.to_fixed(1)} by {height.to_fixed(1)} mm"
+  )
+  expect ran.stderr.trim() == readback.between(ran.stdout, "<title>", "<")
+  expect readback.is_length_of(readback.between(ran.stderr, "total length ", ","), shown, cell_size)
+  shown.sum(run => inspect.length_of(run)) * cell_size / F64(holes.size)
+}
+
+test "the machine sews what the picture shows" (width: Side, height: Side, style: Style, seed: u32)
+    with scenarios {
+  text = inspect.random_mask(width, height, seed)
+  if inspect.regions_of(text).is_empty() { return }
+  (cell_size, longest) = each((5.0, 1.0), (12.7, 3.33), (20.0, 12.0))
+  with_tool(() => {
+    _ = check_sewn(text, "-s {style.name} --seed {seed} -c {cell_size}", cell_size, longest)
+  })
+}
+
+const examples: [(Str, [u8])] = embed "../examples/"
+
+test "at the defaults, the examples average over 2 mm a stitch" with scenarios {
+  set_time_limit(120s)
+  with_tool(() => {
+    for (_, contents) in examples {
+      expect check_sewn(contents.utf8_lossy(), "", 10.0, none) > 2.0
+    }
+  })
+}
+
+test "a ring with blanks around it needs only its own hoop, and two regions get two runs"
+    with scenarios {
+  with_tool(() => {
+    write_file(
+      "ring",
+      "..........\n"
+        + "..++++++++\n".repeat(2)
+        + "..++....++\n".repeat(2)
+        + "..++++++++\n".repeat(2),
+    )
+    ring = run_command("ring -c 20 -o ring.svg --stitches ring.dst")
+    expect ring.exit_code == 0 and ring.stdout == ""
+    expect ring.stderr.contains(" stitches, hoop 130.0 by 90.0 mm")
+    expect read_file("ring.svg") == run_command("ring -c 20 --stitches again.dst").stdout
+    expect saved_runs("ring.dst") == saved_runs("again.dst")
+
+    two = run_command(
+      "- -c 5 -s wander --stitch-length 12 -o two.svg --stitches two.dst",
+      input: "+++.###\n++++###\n+++.###\n",
+    )
+    expect two.exit_code == 0 and two.stdout == "" and two.stderr.contains("2 lines, total length")
+    expect saved_runs("two.dst").size == 2
+  })
+}
+
+test "a run that's refused writes nothing" with scenarios {
+  with_tool(() => {
+    write_file("thin", "+#+\n")
+    write_file("wide", "++++\n++++\n")
+    write_file("dense", "{"#".repeat(100)}\n".repeat(100))
+    for (command, exit_code, message) in [
+      ("kite --stitch-length 3", 2, "--stitch-length"),
+      ("kite -o old.svg --stitch-length 2.5", 2, "--stitch-length"),
+      ("kite --stitches new --stitch-length 0.99", 2, "--stitch-length"),
+      ("kite --stitches new --stitch-length 12.01", 2, "--stitch-length"),
+      ("kite --stitches new --stitch-length nan", 2, "--stitch-length"),
+      ("kite -c 4.9 --stitches new", 2, "--cell-size"),
+      ("square --stitches kite", 2, "--stitches"),
+      ("kite -o old.svg --stitches kite", 2, "--stitches"),
+      ("kite -o kite --stitches old.dst", 2, "--out"),
+      ("kite -o new --stitches ./new", 2, "--stitches"),
+      ("kite -o ./old.svg --stitches old.svg", 2, "--stitches"),
+      ("wide -c 10000 --stitches new", 2, "too large"),
+      ("dense -c 10000 -o old.svg --stitches old.dst --stitch-length 1", 2, "too large"),
+      ("thin --stitches new", 1, "nothing to sew"),
+      ("thin -o old.svg --stitches old.dst", 1, "nothing to sew"),
+    ] {
+      refused = run_command(command)
+      expect refused.exit_code == exit_code and refused.stdout == ""
+      expect refused.stderr.contains(message)
+      expect read_file("old.svg") == "an old picture" and read_file("old.dst") == "old stitches"
+      expect read_file("kite") == kite and read_file_bytes("new") is none
+    }
+  })
+}
+
+test "if either output can't be reached, neither is written" with scenarios {
+  broken = each("nowhere/file", "typo/file", ".", "long".repeat(100), "locked", "closed/file")
+  with_tool(() => {
+    for name in ["locked", "closed/file"] { write_file(name, "") }
+    scenarios.main_host().edit_disk(disk => { disk.denied = ["locked", "closed", "closed/file"] })
+    for (options, output) in [
+      ("-o {broken} --stitches old.dst", "picture"),
+      ("-o old.svg --stitches {broken}", "stitch file"),
+      ("--stitches {broken}", "stitch file"),
+    ] {
+      failed = run_command("kite {options}")
+      expect failed.exit_code == 3 and failed.stdout == ""
+      expect failed.stderr.contains("couldn't write the {output}")
+      expect read_file("old.svg") == "an old picture" and read_file("old.dst") == "old stitches"
+    }
+  })
+}
+
+test "wherever the disk fills up, the old stitch file is kept" with scenarios {
+  room = each(0..30) * 100
+  with_tool(() => {
+    scenarios.main_host().edit_disk(disk => { disk.free_bytes = room })
+    exit_code = run_command("kite -o old.svg --stitches old.dst").exit_code
+    if exit_code == 0 {
+      expect room > 1000 and saved_runs("old.dst").size == 1
+    } else {
+      expect room < 2900 and exit_code == 3 and read_file("old.dst") == "old stitches"
+    }
+  })
+}
+
+test "whatever fails, the saved stitch file is the old one or the new one" with scenarios {
+  with_tool(() => check_all_or_nothing("kite --stitches old.dst"))
 }

@@ -146,6 +146,11 @@ fn run_along(curve: Curve, hoop: Hoop, longest: StitchLength) -> Run {
   Run { holes: track.stops().map(stop => track.hole(stop)) }
 }
 
+// `sew` makes at least this many stitches, since none covers more than `longest` of its line.
+pub fn fewest(curves: [Curve], hoop: Hoop, longest: StitchLength) -> Int {
+  whole(curves.sum(curve => curve.length()) * hoop.steps_per_unit / (longest * steps_per_mm))
+}
+
 // The hoop's cell has to be `min_cell_size` or more.
 pub fn sew(curves: [Curve], hoop: Hoop, longest: StitchLength) -> Sewing {
   Sewing { hoop, runs: curves.map(curve => run_along(curve, hoop, longest)) }

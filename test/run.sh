@@ -54,6 +54,45 @@ ln -s circle circle
 expect_exit 3 "$PROGRAM" mask -o circle
 expect_text err "couldn't write the picture"
 
+expect_exit 0 "$PROGRAM" mask -o picture.svg --stitches mask.dst
+expect_text mask.dst 'LA:oneline'
+cp mask.dst original.dst
+for name in mask hard-link soft-link; do
+  expect_exit 2 "$PROGRAM" - --stitches "$name" < mask
+  expect_text err '--stitches would overwrite'
+  cmp mask original
+done
+
+expect_same_file() {
+  expect_exit 2 "$PROGRAM" mask -o "$1" --stitches "$2"
+  expect_text err 'same file'
+  expect_exit 2 "$PROGRAM" mask -o "$2" --stitches "$1"
+  expect_text err 'same file'
+}
+
+mkdir folder
+ln -s . here
+ln -s ../both folder/link
+ln -s folder/link chain
+for name in both "$PWD/both" folder/../both here/both folder/link chain; do
+  expect_same_file both "$name"
+  [ ! -e both ]
+done
+
+ln mask.dst twin.dst
+expect_same_file mask.dst twin.dst
+
+# This picture is too large to wait in a pipe.
+awk 'BEGIN { for (y = 0; y < 500; y++) print "##########" }' > tall
+{
+  code=0
+  "$PROGRAM" tall --stitches mask.dst --stitch-length 1 2> err || code=$?
+  echo "$code" > code
+} | true
+[ "$(cat code)" = 3 ]
+expect_text err "couldn't write the picture"
+cmp mask.dst original.dst
+
 expect_exit 2 "$PROGRAM" missing
 expect_text err 'no such file or folder'
 
