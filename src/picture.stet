@@ -194,6 +194,7 @@ pub fn svg(mask: Mask, design: Design, cell_size: CellSize, sewing: Sewing? = no
   lengths = line_lengths(design, sewing).map(length => length_text(length, cell_size))
   lines =
     List.filled_by(lengths.size, i => line_element(i, line_path(design, sewing, i), lengths[i]))
+  joins = sewing.map(_ => "round")  // A mitered corner would reach past its hole.
   halos = circles_at_starts(design, sewing, "halo", halo_radius)
   starts = circles_at_starts(design, sewing, "start", 1.3)
   unfilled = design.unfilled.map(cell => unfilled_element(cell))
@@ -209,7 +210,7 @@ pub fn svg(mask: Mask, design: Design, cell_size: CellSize, sewing: Sewing? = no
     {halos}</g>
     <g id="unfilled" fill="#fbdad5" stroke="#c8402f" stroke-width="0.4">
     {unfilled}{pinches}</g>
-    {origin_element(sewing, halo_radius)}<g id="lines" fill="none" stroke="#1f2f54" stroke-width="0.8">
+    {origin_element(sewing, halo_radius)}<g id="lines" fill="none" stroke="#1f2f54" stroke-width="0.8" stroke-linejoin="{joins}">
     {lines}</g>
     <g id="starts" fill="#0aa64b">
     {starts}</g>

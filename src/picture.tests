@@ -441,3 +441,9 @@ test "the blue cross can be seen, and hides no stitch" {
 
   expect not drawn(text).contains("origin")
 }
+
+test "only stitches need their corners rounded off" {
+  expect between(drawn_with_stitches("++\n++", 10.0).0, "id=\"lines\"", ">")
+    .contains(`stroke-linejoin="round"`)
+  expect not drawn("++\n++").contains("linejoin")
+}
