@@ -47,6 +47,12 @@ claim before picture.svg(_, _, cell_size, _) {
   any cli.read<Options>(_, _, _, _, _) returned options { identical(cell_size, options.cell_size) }
 }
 
+claim before stitches.sew(_, _, longest) {
+  any cli.read<Options>(_, _, _, _, _) returned options {
+    identical(longest, options.stitch_length else 2.5)
+  }
+}
+
 // A file is only replaced once it's been found not to be a mask.
 claim before io.save_or_print(out, _) {
   if out is some(file) { last holds_mask(file) returned false }

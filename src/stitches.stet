@@ -54,6 +54,18 @@ pub fn reach_of(runs: [Run]) -> Reach {
   reach
 }
 
+// Whether a stitch is from 0.5 mm to `max_steps` long.
+spec fn is_allowed(from: Hole, to: Hole, max_steps: F64) -> Bool {
+  (dx, dy) = (to.x - from.x, to.y - from.y)
+  25 <= dx * dx + dy * dy <= Int.max_value() and F64(dx * dx + dy * dy) <= max_steps * max_steps
+}
+
+spec fn is_sound(run: Run, longest: F64) -> Bool {
+  run.holes.size > 0
+    and run.holes.first() == run.holes.last()
+    and every i in 1..run.holes.size { is_allowed(run.holes[i - 1], run.holes[i], longest * 10.0) }
+}
+
 // A smooth line with evenly spaced stops, any of which may become a hole. Stop 0 is its start, and
 // so is stop `end`. `spacing` is in the grid's units, and `max_steps` is the longest stitch.
 type Track { ruler: Ruler, hoop: Hoop, end: Int, spacing: F64, max_steps: F64 }
@@ -76,7 +88,7 @@ fn Track.new(curve: Curve, hoop: Hoop, longest: StitchLength) -> Track {
 }
 
 fn Track.hole(self, stop: Int) -> Hole {
-  @hoop.nearest_hole(@ruler.point_at(if stop == @end { 0.0 } else { F64(stop) * @spacing }))
+  @hoop.nearest_hole(@ruler.point_at(F64(stop % @end) * @spacing))
 }
 
 fn distance_to_stitch(at: Position, from: Position, to: Position) -> F64 {
@@ -107,6 +119,8 @@ fn Track.reaches(self, from: Int, to: Int) -> Bool {
 }
 
 fn Track.can_stitch(self, from: Int, to: Int) -> Bool {
+  claim if result { is_allowed(@hole(from), @hole(to), @max_steps) }
+
   squared_steps(@hole(from), @hole(to)) >= min_steps * min_steps and @reaches(from, to)
 }
 
@@ -125,8 +139,18 @@ fn Track.farthest(self, from: Int) -> Int {
 // Makes each stitch as long as it can. That may leave too short a last one, so at a stop from which
 // no stitch leads on, this unpicks the stitch before and tries a shorter one.
 fn Track.stops(self) -> List<Int> {
+  claim result.first() == 0 and result.last() == @end
+  claim every i in 1..result.size {
+    is_allowed(@hole(result[i - 1]), @hole(result[i]), @max_steps)
+  }
+
   var stops: List<Int> = [0], dead_ends = Set<Int>(), next = @farthest(0)
   loop {
+    invariant stops.is_empty() or stops[0] == 0
+    invariant every i in 1..stops.size {
+      is_allowed(@hole(stops[i - 1]), @hole(stops[i]), @max_steps)
+    }
+
     from = stops.last() else panic("a line on a large enough cell can be stitched")
     if from == @end { return stops }
     if next == from {
@@ -142,6 +166,8 @@ fn Track.stops(self) -> List<Int> {
 }
 
 fn run_along(curve: Curve, hoop: Hoop, longest: StitchLength) -> Run {
+  claim is_sound(result, longest)
+
   track = Track(curve, hoop, longest)
   Run { holes: track.stops().map(stop => track.hole(stop)) }
 }
@@ -153,5 +179,9 @@ pub fn fewest(curves: [Curve], hoop: Hoop, longest: StitchLength) -> Int {
 
 // The hoop's cell has to be `min_cell_size` or more.
 pub fn sew(curves: [Curve], hoop: Hoop, longest: StitchLength) -> Sewing {
+  // Each line gets one run, which ends in its first hole and has no stitch too long or too short.
+  claim result.runs.size == curves.size
+  claim every run in result.runs { is_sound(run, longest) }
+
   Sewing { hoop, runs: curves.map(curve => run_along(curve, hoop, longest)) }
 }
