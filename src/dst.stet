@@ -1,4 +1,6 @@
 // Writes stitches as a Tajima DST file.
+part proofs/replay
+
 import ./hoop { Hole }
 import ./stitches { Reach, Run }
 
@@ -25,32 +27,62 @@ type Record = [u8; 3]
 
 const end_record: Record = [0x00, 0x00, 0xf3]
 
-// A move is a sum of 1, 3, 9, 27 and 81, each of which is added, subtracted or left out. This
-// returns the bit that says so for one weight.
-fn bit(steps: Int, weight: Int, plus: u8, minus: u8) -> u8 {
-  match (steps + max_move) / weight % 3 {
-    0 => minus
-    1 => 0
-    else => plus
-  }
+type Digit = Int where -1 <= it <= 1
+
+// A move is a sum of 1, 3, 9, 27 and 81, each of which is added, subtracted or left out.
+fn digits(steps: Int) -> [Digit; 5] {
+  require -max_move <= steps <= max_move
+
+  claim result[0] + 3 * result[1] + 9 * result[2] + 27 * result[3] + 81 * result[4] == steps
+
+  n = steps + max_move
+  [n % 3 - 1, n / 3 % 3 - 1, n / 9 % 3 - 1, n / 27 % 3 - 1, n / 81 - 1]
+}
+
+fn bit(digit: Digit, plus: u8, minus: u8) -> u8 {
+  if digit > 0 { plus } else if digit < 0 { minus } else { 0 }
+}
+
+// Each of a record's first two bytes holds two digits of x and two of y.
+fn packed(low_x: Digit, high_x: Digit, low_y: Digit, high_y: Digit) -> u8 {
+  claim has(result, 1) - has(result, 2) == low_x, has(result, 4) - has(result, 8) == high_x
+  claim has(result, 128) - has(result, 64) == low_y, has(result, 32) - has(result, 16) == high_y
+
+  bit(low_y, 0x80, 0x40) + bit(high_y, 0x20, 0x10) + bit(high_x, 4, 8) + bit(low_x, 1, 2)
 }
 
 fn record(dx: Int, dy: Int, is_jump: Bool) -> Record {
-  require -max_move <= dx <= max_move, -max_move <= dy <= max_move
+  claim dx_of(result) == dx, dy_of(result) == dy, jumps(result) == is_jump
 
   kind: u8 = if is_jump { 0x83 } else { 0x03 }
+  (x, y) = (digits(dx), digits(dy))
   [
-    bit(dy, 1, 0x80, 0x40) + bit(dy, 9, 0x20, 0x10) + bit(dx, 9, 4, 8) + bit(dx, 1, 1, 2),
-    bit(dy, 3, 0x80, 0x40) + bit(dy, 27, 0x20, 0x10) + bit(dx, 27, 4, 8) + bit(dx, 3, 1, 2),
-    kind + bit(dy, 81, 0x20, 0x10) + bit(dx, 81, 4, 8),
+    packed(x[0], x[2], y[0], y[2]),
+    packed(x[1], x[3], y[1], y[3]),
+    kind + bit(y[4], 0x20, 0x10) + bit(x[4], 4, 8),
   ]
 }
 
 // The jumps go straight there, so they stay within the reach of the holes.
 fn add_jumps(edit records: List<Record>, from: Hole, to: Hole) {
+  proved require replay(records).x == from.x,
+    replay(records).y == from.y,
+    replay(records).jumps == 0
+
+  claim replay(records) == Machine { x: to.x, y: to.y, jumps: 3, drops: replay(old records).drops }
+
   var dx = to.x - from.x, dy = to.y - from.y
   count = max(max(dx.abs(), dy.abs()).ceil_div(max_move), jumps_to_cut)
   for done in 0..count {
+    invariant replay(records) == Machine {
+      x: to.x - dx,
+      y: to.y - dy,
+      jumps: min(done, 3),
+      drops: replay(old records).drops,
+    }
+
+    invariant done < count or (dx == 0 and dy == 0)
+
     (x, y) = (dx / (count - done), dy / (count - done))
     records.push(record(x, y, is_jump: true))
     dx -= x
@@ -59,11 +91,24 @@ fn add_jumps(edit records: List<Record>, from: Hole, to: Hole) {
 }
 
 fn records_of(runs: [Run]) -> List<Record> {
+  // A machine sews each run's holes in order and no others, and cuts the thread only between runs.
+  claim replay(result).drops == drops_of(runs)
+
   var records = List<Record>(), at = Hole { x: 0, y: 0 }
-  for run in runs {
+  for line, run in runs {
+    invariant replay(records)
+      == Machine { x: at.x, y: at.y, jumps: 0, drops: drops_of(runs[..line]) }
+
     add_jumps(edit records, at, run.holes[0])
     at = run.holes[0]  // So the first record has no movement, and puts the needle down.
-    for hole in run.holes {
+    for i, hole in run.holes {
+      invariant replay(records) == Machine {
+        x: at.x,
+        y: at.y,
+        jumps: if i == 0 { 3 } else { 0 },
+        drops: drops_of(runs[..line]) + drops_in(run.holes[..i]),
+      }
+
       records.push(record(hole.x - at.x, hole.y - at.y, is_jump: false))
       at = hole
     }

@@ -53,6 +53,11 @@ claim before stitches.sew(_, _, longest) {
   }
 }
 
+// The stitches that are drawn are ones that were encoded for the machine.
+claim before picture.svg(_, _, _, sewing) {
+  if sewing is some(drawn) { dst.encode(drawn.runs) returned _ }
+}
+
 // A file is only replaced once it's been found not to be a mask.
 claim before io.save_or_print(out, _) {
   if out is some(file) { last holds_mask(file) returned false }
