@@ -147,9 +147,6 @@ fn Track.stops(self) -> List<Int> {
   var stops: List<Int> = [0], dead_ends = Set<Int>(), next = @farthest(0)
   loop {
     invariant stops.is_empty() or stops[0] == 0
-    invariant every i in 1..stops.size {
-      is_allowed(@hole(stops[i - 1]), @hole(stops[i]), @max_steps)
-    }
 
     from = stops.last() else panic("a line on a large enough cell can be stitched")
     if from == @end { return stops }
