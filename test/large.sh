@@ -17,3 +17,8 @@ for style in spirals stripes wander; do
   [ "$(grep -c 'class="line"' picture.svg)" = 1 ]
   [ "$(tail -n 1 picture.svg)" = '</svg>' ]
 done
+
+# Its 9.5 million stitches nearly fill a stitch file. Each line of the header ends with CR.
+"$PROGRAM" mask -o picture.svg --stitches mask.dst 2> summary
+grep -Eq ' m, 9[0-9]{6} stitches, hoop 9987\.6 by 9987\.6 mm$' summary || { cat summary; exit 1; }
+head -c 512 mask.dst | tr '\r' '\n' | grep -qx "ST:$((($(wc -c < mask.dst) - 512) / 3))"
