@@ -41,5 +41,6 @@ None.
   without commas.
 - A point halfway between two tenths of a millimeter is rounded away from the origin.
 - The stitch file is put in place last. If its place is bad, no picture is written. If the disk fills
-  up or fails at that last step, the new picture may stand beside the old stitch file.
+  up or fails at that last step, the new picture may stand beside the old stitch file. If only the
+  folder's final sync fails, the run exits with 3 though both files are new.
 - Without `--out`, nothing stops `--stitches` from naming the place where standard output goes.

@@ -6,6 +6,7 @@ without cutting the thread. The line turns more tightly where the design should 
     stet build
     tmp/main examples/butterfly.txt -o butterfly.svg
     tmp/main examples/heart.txt --style stripes --cell-size 12.7 -o heart.svg
+    tmp/main examples/heart.txt -o heart.svg --stitches heart.dst --stitch-length 3
     printf '++++++\n++##++\n++++++\n' | tmp/main - --style wander --seed 7 > patch.svg
 
 ## The mask
@@ -21,6 +22,8 @@ It keeps half a cell clear of the edge, so a part has to be two cells wide for i
 | `-s`, `--style NAME` | `spirals` (the default), `stripes` or `wander`. |
 | `-c`, `--cell-size MM` | The side of a cell, from 0.1 to 10000 millimeters. The default is 10. |
 | `--seed N` | Another number gives another design. Stripes hardly change. The default is 1. |
+| `--stitches FILE` | Also save a Tajima DST file for the machine. Cells have to be 5 mm or more. |
+| `--stitch-length MM` | With `--stitches`, the longest stitch, from 1 to 12 millimeters. The default is 2.5. |
 
 ## The picture
 The SVG is life size. Each region has one closed path, with a green dot where it starts. Cells that
@@ -32,11 +35,30 @@ The exit code is 1 for a bad mask, 2 for a bad option or a mask that can't be re
 picture can't be written. A closed pipe ends the run quietly with 141. A dark mask of 1,000 by 1,000
 cells takes up to 15 seconds and 750 MB.
 
+## The stitch file
+Each line becomes one closed run of straight stitches, and three or more jumps cut the thread on the
+way to it. The holes are points of the smooth line, rounded to 0.1 mm from the origin, which is the
+center of the rectangle around all `#` and `+` cells. No stitch is over your length or under 0.5 mm.
+Stitches are shortened where they have to be, to stay within 1/16 of a cell of the smooth line, and
+may come that much nearer to the edge.
+
+The picture then draws the stitches, and a blue cross at the origin. Every length is the stitches'.
+The caption adds their count and the hoop, which is the smallest rectangle that's centered on the
+origin and holds every hole.
+
+Nothing is written if there's no line to sew (exit code 1), if `--stitches` names a mask or the same
+file as `--out` (2), or if the design is too large for the format (2), which holds under 10 million
+stitches and jumps, less than 10 m from the origin. If either output can't be written, the exit code
+is 3 and any old stitch file is kept. That includes a picture that's printed to a closed pipe. A file
+that's nearly full takes half a minute at the defaults, or up to three with long stitches on small
+dark cells.
+
 ## How it works
 `loops` puts a large loop on each crossing of the grid that has room, or four small ones next to a
 dark cell. `splices` finds where neighbors can be joined, `styles` prices those places, and the
 cheapest spanning tree picks among them. `lines` walks around each tree, `curves` rounds the
-corners, and `picture` writes the SVG.
+corners, and `picture` writes the SVG. For a stitch file, `hoop` places the grid under the machine,
+`stitches` picks the holes, and `dst` encodes them.
 
 ## What's proved and what's tested
 Proved, for every mask once it has been read, and every style and seed. These four are about the
@@ -53,14 +75,22 @@ Also proved:
 - Before the loops are spliced, the square that each one is given lies at least half a cell inside
   the shape, each usable cell overlaps such a square, and no large loop's square overlaps a dark cell.
 - The walk around each tree comes to an end.
-- The style, seed and cell size that the command reads are the ones that it passes on. What's done
-  with them is only tested.
-- The file that `--out` names is saved only after a check has found no mask in it. The check itself
-  is only tested.
+- There are as many runs of stitches as lines. Each ends in its first hole, and after rounding, none
+  of its stitches is under 0.5 mm or over the length that was asked for.
+- The stitch and jump records, read by the format's table of bits, put the needle in exactly those
+  holes, in order, with three or more jumps before each run and none inside one. Putting them in a
+  file, between its header and its last record, is only tested.
+- The picture is given the same stitches as the encoder. Drawing them is only tested.
+- The style, seed and cell size that the command reads are the ones that it passes on to the design
+  and the picture. What's done with them is only tested.
+- A file that `--out` or `--stitches` names is saved only after a check has found no mask in it. The
+  check itself is only tested.
 
-The proofs don't rule out a panic, running out of memory, or an endless loop outside the walk. No
-rule of the design is checked at run time. The longer arguments are in src/proofs/, and
-src/stretches.stet defines what it means to be on a line.
+The proofs don't rule out a panic, running out of memory, or an endless loop outside the walk.
+Each stitch's length, and its distance from the line, are checked as it's chosen, and it's only
+tested that the search always finds stitches that pass. No other rule of the design is checked at
+run time. The longer arguments are in src/proofs/, and src/stretches.stet defines what it means to
+be on a line.
 
 Reading the mask, rounding, measuring, the styles and writing the SVG are only tested. So the tests
 read the finished SVG back, for every 3 by 3 mask, every light 4 by 4 mask, random masks and the
@@ -74,6 +104,12 @@ examples, and check that:
 - The page is life size, and everything lies on it. The caption's width is estimated, since that
   depends on the viewer's font.
 
+The stitches are tested on every 3 by 3 mask, random masks and the examples. They never cross or
+touch, stay 7/16 of a cell from the edge, visit every usable cell, and follow the smooth line from
+its start to within 1/16 of a cell. For random masks and the examples, a separate reader sews the
+saved file, and compares it with its header, the summary and the picture at its printed size. No
+real machine has tried one.
+
 Random masks are also painted, alone and side by side, to check that each line, dot and red mark can
 be seen. Other tests run the command, and tell each style by its look on two square masks. They also
-check that `--out` never replaces a mask, and that a failed save leaves the old picture.
+check that neither output replaces a mask, and that a failed save leaves the old file.
