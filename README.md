@@ -49,7 +49,7 @@ origin and holds every hole.
 Nothing is written if there's no line to sew (exit code 1), if `--stitches` names a mask or the same
 file as `--out` (2), or if the design is too large for the format (2), which holds under 10 million
 stitches and jumps, less than 10 m from the origin. If either output can't be written, the exit code
-is 3 and any old stitch file is kept. That includes a picture that's printed to a closed pipe. A file
+is 3 and any old stitch file is kept. Without `--out`, that includes a closed pipe. A file
 that's nearly full takes half a minute at the defaults, or up to three with long stitches on small
 dark cells.
 

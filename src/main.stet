@@ -95,12 +95,15 @@ fn check_out(out: Path?) {
   if is_mask { fail Clash.out_is_mask }
 }
 
-// Only `is_within` can compare files that don't exist yet, and only `is_same_file` sees hard links.
-// Neither follows a link to a file that doesn't exist yet, as a save would.
 fn are_one_file(out: Path, stitch_file: Path) -> Bool {
+  if io.stat(out) is not none or io.stat(stitch_file) is not none {
+    return io.is_same_file(out, stitch_file)
+  }
+
+  // New files can only be compared by their full paths. A save follows a link to a new file too.
   a = file_details.resolve_link(out) catch problem { fail PictureError { problem } }
   b = file_details.resolve_link(stitch_file)
-  io.is_same_file(a, b) or (io.is_within(a, b) and io.is_within(b, a))
+  io.is_within(a, b) and io.is_within(b, a)
 }
 
 fn write_picture(out: Path?, svg: Str) {

@@ -82,6 +82,10 @@ done
 ln mask.dst twin.dst
 expect_same_file mask.dst twin.dst
 
+# Either output may be a pipe, which has no full path to compare.
+"$PROGRAM" mask -o /dev/fd/3 --stitches piped.dst 3>&1 2> err | cmp - picture.svg
+"$PROGRAM" mask -o piped.svg --stitches /dev/fd/3 3>&1 2> err | cmp - mask.dst
+
 # This picture is too large to wait in a pipe.
 awk 'BEGIN { for (y = 0; y < 500; y++) print "##########" }' > tall
 {
