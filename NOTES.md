@@ -1,7 +1,11 @@
 # Notes
 
 ## Open questions about the spec
-None.
+- A quarter of a stitch length under 2 mm is less than the 0.5 mm of rule 8. Should `--lock` be an
+  exception? For now rule 8 wins, and those lock stitches aim for 0.5 mm.
+- What should a line get if it's too short for both of its locks? For now it's sewn once around,
+  wholly in lock stitches of the usual length, so it may have fewer than were asked for. They could
+  instead be made shorter, so that more would fit.
 
 ## Rules that must always hold
 1. I never cut the thread inside a region: each one gets exactly one line, which ends where it began.
@@ -14,6 +18,9 @@ None.
    crossing or touching, never leaving my mask, visiting every usable cell.
 8. No stitch is longer than I asked, or shorter than 0.5 mm.
 9. The machine sews exactly what the picture shows, at that size and unmirrored.
+10. When I ask for locks, every line is locked at both ends.
+11. Without `--lock`, my picture, stitch file and summary are exactly as they were before there were
+    locks.
 
 ## Other rules
 - A cell is *usable* if it's in some 2 by 2 block of the mask, wherever that block lies on the grid.
@@ -39,6 +46,11 @@ None.
 - The length is that of the line on the cloth, with no allowance for the bobbin or for thread ends.
 - The count of stitches leaves out the jumps, and the record that puts the needle down. It's written
   without commas.
+- A lock stitch is within 0.1 mm of its aim. It's shorter only where it has to be: to stay within
+  1/16 of a cell of a turn, or where the two locks meet on a line that doesn't divide into such
+  stitches.
+- Two locks also meet if what's left between them can't be sewn in ordinary stitches, as when it's
+  under 0.5 mm. The line may then have a lock stitch more than was asked for.
 - A point halfway between two tenths of a millimeter is rounded away from the origin.
 - The stitch file is put in place last. If its place is bad, no picture is written. If the disk fills
   up or fails at that last step, the new picture may stand beside the old stitch file. If only the
