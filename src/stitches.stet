@@ -125,8 +125,8 @@ fn Track.can_stitch(self, from: Int, to: Int) -> Bool {
 }
 
 // Returns a stop at the limit of a stitch's reach, and at most one full stitch along the line.
-fn Track.farthest(self, from: Int) -> Int {
-  var near = from, far = min(from + whole(@max_steps * stops_per_step), @end)
+fn Track.farthest(self, from: Int, last: Int) -> Int {
+  var near = from, far = min(from + whole(@max_steps * stops_per_step), last)
   if @reaches(from, far) { return far }
   while far - near > 1 {
     middle = (near + far) / 2
@@ -136,26 +136,31 @@ fn Track.farthest(self, from: Int) -> Int {
   near
 }
 
+// Whether the stops go from `first` to `last` with no stitch too long or too short.
+spec fn Track.leads(self, stops: [Int], first: Int, last: Int) -> Bool {
+  stops.first() == first
+    and stops.last() == last
+    and every i in 1..stops.size { is_allowed(@hole(stops[i - 1]), @hole(stops[i]), @max_steps) }
+}
+
 // Makes each stitch as long as it can. That may leave too short a last one, so at a stop from which
-// no stitch leads on, this unpicks the stitch before and tries a shorter one.
-fn Track.stops(self) -> List<Int> {
-  claim result.first() == 0 and result.last() == @end
-  claim every i in 1..result.size {
-    is_allowed(@hole(result[i - 1]), @hole(result[i]), @max_steps)
-  }
+// no stitch leads on, this unpicks the stitch before and tries a shorter one. Returns none if no
+// stitches lead from `first` to `last`.
+fn Track.stops(self, first: Int, last: Int) -> List<Int>? {
+  claim if result is some(stops) { @leads(stops, first, last) }
 
-  var stops: List<Int> = [0], dead_ends = Set<Int>(), next = @farthest(0)
+  var stops: List<Int> = [first], dead_ends = Set<Int>(), next = @farthest(first, last)
   loop {
-    invariant stops.is_empty() or stops[0] == 0
+    invariant stops.is_empty() or stops[0] == first
 
-    from = stops.last() else panic("a line on a large enough cell can be stitched")
-    if from == @end { return stops }
+    from = try stops.last()
+    if from == last { return stops }
     if next == from {
       dead_ends.add(from)
       _ = stops.pop()
     } else if not dead_ends.has(next) and @can_stitch(from, next) {
       stops.push(next)
-      next = @farthest(next)
+      next = @farthest(next, last)
     } else {
       next -= 1
     }
@@ -166,7 +171,8 @@ fn run_along(curve: Curve, hoop: Hoop, longest: StitchLength) -> Run {
   claim is_sound(result, longest)
 
   track = Track(curve, hoop, longest)
-  Run { holes: track.stops().map(stop => track.hole(stop)) }
+  stops = track.stops(0, track.end) else panic("a line on a large enough cell can be stitched")
+  Run { holes: stops.map(stop => track.hole(stop)) }
 }
 
 // `sew` makes at least this many stitches, since none covers more than `longest` of its line.
