@@ -87,6 +87,31 @@ pub fn check_runs(
   expect inspect.visits_each_region(text, paths)
 }
 
+// In millimeters.
+pub fn stitch_lengths(run: [Tenths]) -> List<F64> {
+  List.filled_by(
+    run.size - 1,
+    i => vec2(F64(run[i + 1].0 - run[i].0), F64(run[i + 1].1 - run[i].1)).length() / 10.0,
+  )
+}
+
+pub fn check_locks(runs: [List<Tenths>], count: Int, cell_size: F64, longest: F64) {
+  aim = max(longest / 4.0, 0.5)
+  for run in runs {
+    lengths = stitch_lengths(run)
+    locks = lengths.first_items(count) + lengths.last_items(count)
+    is_short = lengths.size <= 2 * count + 1
+
+    // Some short lines can't be divided into stitches of 0.5 to 0.6 mm at all.
+    expect locks.all(length => length <= aim + 0.1 + 1e-9 or (is_short and length <= 0.7))
+
+    // Only a tight turn or a short line excuses a shorter one, and never at the default length.
+    if longest <= 2.5 or (aim <= cell_size / 8.0 and not is_short) {
+      expect locks.all(length => length >= aim - 0.1 - 1e-9)
+    }
+  }
+}
+
 test "the inspection notices stitches that cross, touch or double back" {
   square: List<Tenths> = [(0, 0), (8, 0), (8, 8), (0, 8), (0, 0)]
   expect keeps_apart([square, [(9, 4), (20, 0), (20, 8), (9, 4)]])

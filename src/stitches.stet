@@ -6,11 +6,17 @@ import ./hoop { Hole, Hoop, steps_per_mm }
 // The longest stitch, in millimeters.
 pub type StitchLength = F64 where 1.0 <= it <= 12.0, "must be from 1 to 12 millimeters"
 
+// How many lock stitches there are at each end of a line.
+pub type LockCount = Int where 1 <= it <= 10, "must be a whole number from 1 to 10"
+
 // In millimeters. With a smaller cell, the shortest stitch may not get around a dark turn.
 pub const min_cell_size = 5.0
 
 // A stitch of fewer steps breaks the thread.
-const min_steps = 5
+const shortest_stitch = 5.0
+
+// How many steps a lock stitch may be from its aim. Rounding the holes takes most of this.
+const lock_tolerance = 1.0
 
 // How far a stitch and its piece of the smooth line may be from each other, in the grid's units.
 // Passes are more than twice this far apart, and each usable cell is entered more deeply than this.
@@ -67,8 +73,10 @@ spec fn is_sound(run: Run, longest: F64) -> Bool {
 }
 
 // A smooth line with evenly spaced stops, any of which may become a hole. Stop 0 is its start, and
-// so is stop `end`. `spacing` is in the grid's units, and `max_steps` is the longest stitch.
-type Track { ruler: Ruler, hoop: Hoop, end: Int, spacing: F64, max_steps: F64 }
+// so is stop `end`. `spacing` is in the grid's units, and a stitch is from `min_steps` to
+// `max_steps`.
+type Track { ruler: Ruler, hoop: Hoop, end: Int, spacing: F64, min_steps: F64, max_steps: F64 }
+  where min_steps >= shortest_stitch
 
 // Stops are half a step apart, so that nearly every hole that the line rounds to is on offer.
 const stops_per_step = 2.0
@@ -83,6 +91,7 @@ fn Track.new(curve: Curve, hoop: Hoop, longest: StitchLength) -> Track {
     hoop,
     end,
     spacing: length / F64(end),
+    min_steps: shortest_stitch,
     max_steps: longest * steps_per_mm,
   }
 }
@@ -121,7 +130,7 @@ fn Track.reaches(self, from: Int, to: Int) -> Bool {
 fn Track.can_stitch(self, from: Int, to: Int) -> Bool {
   claim if result { is_allowed(@hole(from), @hole(to), @max_steps) }
 
-  squared_steps(@hole(from), @hole(to)) >= min_steps * min_steps and @reaches(from, to)
+  F64(squared_steps(@hole(from), @hole(to))) >= @min_steps * @min_steps and @reaches(from, to)
 }
 
 // Returns a stop at the limit of a stitch's reach, and at most one full stitch along the line.
@@ -167,11 +176,76 @@ fn Track.stops(self, first: Int, last: Int) -> List<Int>? {
   }
 }
 
-fn run_along(curve: Curve, hoop: Hoop, longest: StitchLength) -> Run {
+// Returns the two stops of the stitch that's nearest to `aim` steps long, of those that can be
+// sewn.
+fn Track.nearest_stitch(self, aim: F64, choices: [(Int, Int)]) -> (Int, Int) {
+  var best: (Int, Int)? = none, least_miss = F64.infinity()
+  for (from, to) in choices {
+    miss = (F64(squared_steps(@hole(from), @hole(to))).sqrt() - aim).abs()
+    if miss < least_miss and @can_stitch(from, to) {
+      best = (from, to)
+      least_miss = miss
+    }
+  }
+
+  best else panic("a line on a large enough cell can be locked")
+}
+
+// The stops of a line's first stitches, and of as many last ones, in the order that they're sewn.
+type Locks { opening: List<Int>, closing: List<Int> }
+
+// Works inward from both ends, until each has `count` stitches or they would pass each other.
+fn Track.locks(self, count: LockCount, aim: F64) -> Locks {
+  // A stitch cuts across a turn, so it may cover more of the line than its own length.
+  span = whole(2.0 * aim * stops_per_step)
+  var opening: List<Int> = [0], closing: List<Int> = [@end]
+  for done in 0..count {
+    (first, last) = (opening[done], closing[0])
+    (_, ahead) =
+      @nearest_stitch(aim, List.filled_by(span, i => (first, min(first + span - i, @end))))
+    (behind, _) = @nearest_stitch(aim, List.filled_by(span, i => (max(last - span + i, 0), last)))
+    if ahead > behind { break }
+    opening.push(ahead)
+    closing.insert(0, behind)
+  }
+
+  Locks { opening, closing }
+}
+
+// Keeps the outer `kept` stitches of each lock, and sews the rest of the line between them.
+fn Track.join(self, locks: Locks, kept: Int) -> List<Int>? {
+  closing = locks.closing.last_items(kept + 1)
+  between = try @stops(locks.opening[kept], closing[0])
+  locks.opening[..kept] + between + closing[1..]
+}
+
+fn Track.locked_stops(self, count: LockCount) -> List<Int>? {
+  aim = max(@max_steps / 4.0, shortest_stitch)
+  locking = Track { ..self, max_steps: aim + lock_tolerance }
+  locks = locking.locks(count, aim)
+  if locks.opening.size > count and @join(locks, count) is some(stops) { return stops }
+
+  // The line has no room for ordinary stitches, so lock stitches go all the way around. The locks
+  // are unpicked until the gap divides into stitches near the aim. Some lines don't, and need a
+  // wider range. That reaches above the aim's own only if there's no room below it.
+  near = (max(aim - lock_tolerance, shortest_stitch), locking.max_steps)
+  wide = (shortest_stitch, max(locking.max_steps, shortest_stitch + 2.0 * lock_tolerance))
+  for (min_steps, max_steps) in [near, wide] {
+    meeting = Track { ..self, min_steps, max_steps }
+    for kept in reverse 0..locks.opening.size {
+      if meeting.join(locks, kept) is some(stops) { return stops }
+    }
+  }
+
+  none
+}
+
+fn run_along(curve: Curve, hoop: Hoop, longest: StitchLength, lock: LockCount?) -> Run {
   claim is_sound(result, longest)
 
   track = Track(curve, hoop, longest)
-  stops = track.stops(0, track.end) else panic("a line on a large enough cell can be stitched")
+  found = if lock is some(count) { track.locked_stops(count) } else { track.stops(0, track.end) }
+  stops = found else panic("a line on a large enough cell can be stitched")
   Run { holes: stops.map(stop => track.hole(stop)) }
 }
 
@@ -181,10 +255,10 @@ pub fn fewest(curves: [Curve], hoop: Hoop, longest: StitchLength) -> Int {
 }
 
 // The hoop's cell has to be `min_cell_size` or more.
-pub fn sew(curves: [Curve], hoop: Hoop, longest: StitchLength) -> Sewing {
+pub fn sew(curves: [Curve], hoop: Hoop, longest: StitchLength, lock: LockCount? = none) -> Sewing {
   // Each line gets one run, which ends in its first hole and has no stitch too long or too short.
   claim result.runs.size == curves.size
   claim every run in result.runs { is_sound(run, longest) }
 
-  Sewing { hoop, runs: curves.map(curve => run_along(curve, hoop, longest)) }
+  Sewing { hoop, runs: curves.map(curve => run_along(curve, hoop, longest, lock)) }
 }
