@@ -1,5 +1,5 @@
 // oneline MASK [-o FILE] [--style STYLE] [--cell-size MM] [--seed N]
-//   [--stitches FILE [--stitch-length MM]]
+//   [--stitches FILE [--stitch-length MM] [--lock N]]
 import cli
 import file_details
 import io
@@ -8,7 +8,7 @@ import ./dst
 import ./hoop { Hoop }
 import ./mask { Mask }
 import ./picture { CellSize }
-import ./stitches { Sewing, StitchLength, min_cell_size }
+import ./stitches { LockCount, Sewing, StitchLength, min_cell_size }
 import ./styles { Style }
 
 const default_stitch_length = 2.5
@@ -23,8 +23,12 @@ data Options {
   seed: Int = 1,                 // another number gives another design
   stitches: cli.File?,           // also save a Tajima DST file here, and draw its stitches
   stitch_length: StitchLength?,  // the longest stitch, in millimeters (2.5 by default)
+  lock: LockCount?,              // begin and end each line with N short lock stitches (1 to 10)
 }
-  where stitches is not none or stitch_length is none, "--stitch-length needs --stitches",
+  where stitches is not none or stitch_length is none or lock is none,
+    "--stitch-length and --lock need --stitches",
+    stitches is not none or stitch_length is none, "--stitch-length needs --stitches",
+    stitches is not none or lock is none, "--lock needs --stitches",
     stitches is none or cell_size >= min_cell_size, "--cell-size must be 5 or more with --stitches"
 
 Options is cli.Cli {
@@ -33,7 +37,8 @@ Options is cli.Cli {
   style as "-s --style",
   cell_size as "-c --cell-size MM",
   stitches as "--stitches FILE",
-  stitch_length as "--stitch-length MM"
+  stitch_length as "--stitch-length MM",
+  lock as "--lock N"
 }
 
 // The design and the picture are made with the options that were given.
@@ -47,9 +52,9 @@ claim before picture.svg(_, _, cell_size, _) {
   any cli.read<Options>(_, _, _, _, _) returned options { identical(cell_size, options.cell_size) }
 }
 
-claim before stitches.sew(_, _, longest) {
+claim before stitches.sew(_, _, longest, lock) {
   any cli.read<Options>(_, _, _, _, _) returned options {
-    identical(longest, options.stitch_length else 2.5)
+    identical(longest, options.stitch_length else 2.5) and lock == options.lock
   }
 }
 
@@ -136,7 +141,7 @@ fn sew(shape: Mask, filled: Design, options: Options) -> Sewing {
 
   // The encoder would refuse these too, but there may be more of them than fit in memory.
   if stitches.fewest(filled.curves, hoop, longest) > dst.max_records { fail dst.TooLarge.records }
-  stitches.sew(filled.curves, hoop, longest)
+  stitches.sew(filled.curves, hoop, longest, options.lock)
 }
 
 // Returns the summary.

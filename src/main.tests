@@ -160,13 +160,15 @@ fn saved_runs(name: Str) -> List<List<Tenths>> {
 
 // Judges the saved stitches by the smooth line, and the picture and the summary by those stitches.
 // Returns their average length in millimeters.
-fn check_sewn(text: Str, options: Str, cell_size: F64, longest: F64?) -> F64 {
+fn check_sewn(text: Str, options: Str, cell_size: F64, longest: F64?, lock: Int? = none) -> F64 {
   length_option = longest.map(length => " --stitch-length {length}") else ""
-  ran = run_command("- {options} --stitches old.dst{length_option}", input: text)
+  lock_option = lock.map(count => " --lock {count}") else ""
+  ran = run_command("- {options} --stitches old.dst{length_option}{lock_option}", input: text)
   expect ran.exit_code == 0
   runs = saved_runs("old.dst")
   smooth = readback.paths_in(run_command("- {options}", input: text).stdout)
   sewn.check_runs(text, runs, smooth, cell_size, longest else 2.5)
+  if lock is some(count) { sewn.check_locks(runs, count, cell_size, longest else 2.5) }
 
   page = readback.page_of(ran.stdout)
   (origin, shown) = (readback.origin_in(ran.stdout), readback.holes_in(ran.stdout))
@@ -199,6 +201,30 @@ test "the machine sews what the picture shows" (width: Side, height: Side, style
   })
 }
 
+test "locks are sewn, drawn and counted" (width: Side, height: Side, seed: u32, lock: LockCount)
+    with scenarios {
+  text = inspect.random_mask(width, height, seed)
+  if inspect.regions_of(text).is_empty() { return }
+  (cell_size, longest) = each((5.0, 1.0), (10.0, 2.5), (20.0, 12.0))
+  with_tool(() => {
+    _ = check_sewn(text, "--seed {seed} -c {cell_size}", cell_size, longest, lock)
+  })
+}
+
+test "a locked circle has no more ordinary stitches than it needs" with scenarios {
+  with_tool(() => {
+    for (input, options, count) in [
+      ("++\n++\n", "-c 20 --lock 2", 16),
+      ("++\n++\n", "-c 100 --stitch-length 12 --lock 3", 18),
+      ("++.++\n++.++\n", "-c 100 --stitch-length 8 --lock 4", 52),
+    ] {
+      ran = run_command("- -o m.svg --stitches m.dst {options}", input)
+      expect ran.exit_code == 0 and ran.stdout == ""
+      expect ran.stderr.contains(", {count} stitches, hoop ")
+    }
+  })
+}
+
 const examples: [(Str, [u8])] = embed "../examples/"
 
 test "at the defaults, the examples average over 2 mm a stitch" with scenarios {
@@ -226,6 +252,10 @@ test "a ring with blanks around it needs only its own hoop, and two regions get 
     expect read_file("ring.svg") == run_command("ring -c 20 --stitches again.dst").stdout
     expect saved_runs("ring.dst") == saved_runs("again.dst")
 
+    locked = run_command("ring -c 20 -o ring.svg --stitches ring.dst --lock 10")
+    expect locked.exit_code == 0 and locked.stdout == ""
+    expect locked.stderr.contains(" stitches, hoop 130.0 by 90.0 mm")
+
     two = run_command(
       "- -c 5 -s wander --stitch-length 12 -o two.svg --stitches two.dst",
       input: "+++.###\n++++###\n+++.###\n",
@@ -246,6 +276,13 @@ test "a run that's refused writes nothing" with scenarios {
       ("kite --stitches new --stitch-length 0.99", 2, "--stitch-length"),
       ("kite --stitches new --stitch-length 12.01", 2, "--stitch-length"),
       ("kite --stitches new --stitch-length nan", 2, "--stitch-length"),
+      ("kite --lock 4", 2, "--lock"),
+      ("kite -o old.svg --lock 4 --stitch-length 3", 2, "--stitch-length and --lock"),
+      ("kite --stitches new --lock 0", 2, "--lock"),
+      ("kite --stitches new --lock 11", 2, "--lock"),
+      ("kite --stitches new --lock -1", 2, "--lock"),
+      ("kite -o old.svg --stitches old.dst --lock 2.5", 2, "--lock"),
+      ("kite --stitches new --lock", 2, "--lock"),
       ("kite -c 4.9 --stitches new", 2, "--cell-size"),
       ("square --stitches kite", 2, "--stitches"),
       ("kite -o old.svg --stitches kite", 2, "--stitches"),
