@@ -102,3 +102,9 @@ expect_text err 'no such file or folder'
 
 expect_exit 0 "$PROGRAM" --help
 expect_text out usage
+expect_text out '--lock N'
+
+# The checksum is that of what the program wrote before it had --lock.
+printf '++##.++\n++##.++\n++++\n' > unlocked
+expect_exit 0 "$PROGRAM" unlocked -o unlocked.svg --stitches unlocked.dst
+[ "$(cat unlocked.svg unlocked.dst err | cksum)" = '468817359 3197' ]
