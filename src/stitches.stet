@@ -73,27 +73,21 @@ spec fn is_sound(run: Run, longest: F64) -> Bool {
 }
 
 // A smooth line with evenly spaced stops, any of which may become a hole. Stop 0 is its start, and
-// so is stop `end`. `spacing` is in the grid's units, and a stitch is from `min_steps` to
-// `max_steps`.
-type Track { ruler: Ruler, hoop: Hoop, end: Int, spacing: F64, min_steps: F64, max_steps: F64 }
-  where min_steps >= shortest_stitch
+// so is stop `end`. `spacing` is in the grid's units.
+type Track { ruler: Ruler, hoop: Hoop, end: Int, spacing: F64 } where end > 0
+
+// How short and how long one kind of stitch may be.
+type Limits { min_steps: F64 = shortest_stitch, max_steps: F64 } where min_steps >= shortest_stitch
 
 // Stops are half a step apart, so that nearly every hole that the line rounds to is on offer.
 const stops_per_step = 2.0
 
 fn whole(value: F64) -> Int { value.to_int() else panic("a line's length is finite") }
 
-fn Track.new(curve: Curve, hoop: Hoop, longest: StitchLength) -> Track {
+fn Track.new(curve: Curve, hoop: Hoop) -> Track {
   length = curve.length()
   end = whole(length * hoop.steps_per_unit * stops_per_step) + 1
-  Track {
-    ruler: Ruler(curve),
-    hoop,
-    end,
-    spacing: length / F64(end),
-    min_steps: shortest_stitch,
-    max_steps: longest * steps_per_mm,
-  }
+  Track { ruler: Ruler(curve), hoop, end, spacing: length / F64(end) }
 }
 
 fn Track.hole(self, stop: Int) -> Hole {
@@ -123,42 +117,44 @@ fn Track.stays_near(self, from: Int, to: Int) -> Bool {
   true
 }
 
-fn Track.reaches(self, from: Int, to: Int) -> Bool {
-  F64(squared_steps(@hole(from), @hole(to))) <= @max_steps * @max_steps and @stays_near(from, to)
+fn Track.reaches(self, from: Int, to: Int, max_steps: F64) -> Bool {
+  F64(squared_steps(@hole(from), @hole(to))) <= max_steps * max_steps and @stays_near(from, to)
 }
 
-fn Track.can_stitch(self, from: Int, to: Int) -> Bool {
-  claim if result { is_allowed(@hole(from), @hole(to), @max_steps) }
+fn Track.can_stitch(self, from: Int, to: Int, limits: Limits) -> Bool {
+  claim if result { is_allowed(@hole(from), @hole(to), limits.max_steps) }
 
-  F64(squared_steps(@hole(from), @hole(to))) >= @min_steps * @min_steps and @reaches(from, to)
+  F64(squared_steps(@hole(from), @hole(to))) >= limits.min_steps * limits.min_steps
+    and @reaches(from, to, limits.max_steps)
 }
 
 // Returns a stop at the limit of a stitch's reach, and at most one full stitch along the line.
-fn Track.farthest(self, from: Int, last: Int) -> Int {
-  var near = from, far = min(from + whole(@max_steps * stops_per_step), last)
-  if @reaches(from, far) { return far }
+fn Track.farthest(self, from: Int, last: Int, max_steps: F64) -> Int {
+  var near = from, far = min(from + whole(max_steps * stops_per_step), last)
+  if @reaches(from, far, max_steps) { return far }
   while far - near > 1 {
     middle = (near + far) / 2
-    if @reaches(from, middle) { near = middle } else { far = middle }
+    if @reaches(from, middle, max_steps) { near = middle } else { far = middle }
   }
 
   near
 }
 
 // Whether the stops go from `first` to `last` with no stitch too long or too short.
-spec fn Track.leads(self, stops: [Int], first: Int, last: Int) -> Bool {
-  stops.first() == first
-    and stops.last() == last
-    and every i in 1..stops.size { is_allowed(@hole(stops[i - 1]), @hole(stops[i]), @max_steps) }
+spec fn Track.leads(self, stops: [Int], first: Int, last: Int, limits: Limits) -> Bool {
+  stops.first() == first and stops.last() == last and every i in 1..stops.size {
+    is_allowed(@hole(stops[i - 1]), @hole(stops[i]), limits.max_steps)
+  }
 }
 
 // Makes each stitch as long as it can. That may leave too short a last one, so at a stop from which
 // no stitch leads on, this unpicks the stitch before and tries a shorter one. Returns none if no
 // stitches lead from `first` to `last`.
-fn Track.stops(self, first: Int, last: Int) -> List<Int>? {
-  claim if result is some(stops) { @leads(stops, first, last) }
+fn Track.stops(self, first: Int, last: Int, limits: Limits) -> List<Int>? {
+  claim if result is some(stops) { @leads(stops, first, last, limits) }
 
-  var stops: List<Int> = [first], dead_ends = Set<Int>(), next = @farthest(first, last)
+  var stops: List<Int> = [first], dead_ends = Set<Int>()
+  var next = @farthest(first, last, limits.max_steps)
   loop {
     invariant stops.is_empty() or stops[0] == first
 
@@ -167,9 +163,9 @@ fn Track.stops(self, first: Int, last: Int) -> List<Int>? {
     if next == from {
       dead_ends.add(from)
       _ = stops.pop()
-    } else if not dead_ends.has(next) and @can_stitch(from, next) {
+    } else if not dead_ends.has(next) and @can_stitch(from, next, limits) {
       stops.push(next)
-      next = @farthest(next, last)
+      next = @farthest(next, last, limits.max_steps)
     } else {
       next -= 1
     }
@@ -178,11 +174,11 @@ fn Track.stops(self, first: Int, last: Int) -> List<Int>? {
 
 // Returns the two stops of the stitch that's nearest to `aim` steps long, of those that can be
 // sewn.
-fn Track.nearest_stitch(self, aim: F64, choices: [(Int, Int)]) -> (Int, Int) {
+fn Track.nearest_stitch(self, aim: F64, limits: Limits, choices: [(Int, Int)]) -> (Int, Int) {
   var best: (Int, Int)? = none, least_miss = F64.infinity()
   for (from, to) in choices {
     miss = (F64(squared_steps(@hole(from), @hole(to))).sqrt() - aim).abs()
-    if miss < least_miss and @can_stitch(from, to) {
+    if miss < least_miss and @can_stitch(from, to, limits) {
       best = (from, to)
       least_miss = miss
     }
@@ -195,15 +191,16 @@ fn Track.nearest_stitch(self, aim: F64, choices: [(Int, Int)]) -> (Int, Int) {
 type Locks { opening: List<Int>, closing: List<Int> }
 
 // Works inward from both ends, until each has `count` stitches or they would pass each other.
-fn Track.locks(self, count: LockCount, aim: F64) -> Locks {
+fn Track.locks(self, count: LockCount, aim: F64, limits: Limits) -> Locks {
   // A stitch cuts across a turn, so it may cover more of the line than its own length.
   span = whole(2.0 * aim * stops_per_step)
   var opening: List<Int> = [0], closing: List<Int> = [@end]
   for done in 0..count {
     (first, last) = (opening[done], closing[0])
-    (_, ahead) =
-      @nearest_stitch(aim, List.filled_by(span, i => (first, min(first + span - i, @end))))
-    (behind, _) = @nearest_stitch(aim, List.filled_by(span, i => (max(last - span + i, 0), last)))
+    leaving = List.filled_by(span, i => (first, min(first + span - i, @end)))
+    arriving = List.filled_by(span, i => (max(last - span + i, 0), last))
+    (_, ahead) = @nearest_stitch(aim, limits, leaving)
+    (behind, _) = @nearest_stitch(aim, limits, arriving)
     if ahead > behind { break }
     opening.push(ahead)
     closing.insert(0, behind)
@@ -213,27 +210,26 @@ fn Track.locks(self, count: LockCount, aim: F64) -> Locks {
 }
 
 // Keeps the outer `kept` stitches of each lock, and sews the rest of the line between them.
-fn Track.join(self, locks: Locks, kept: Int) -> List<Int>? {
+fn Track.join(self, locks: Locks, kept: Int, limits: Limits) -> List<Int>? {
   closing = locks.closing.last_items(kept + 1)
-  between = try @stops(locks.opening[kept], closing[0])
+  between = try @stops(locks.opening[kept], closing[0], limits)
   locks.opening[..kept] + between + closing[1..]
 }
 
-fn Track.locked_stops(self, count: LockCount) -> List<Int>? {
-  aim = max(@max_steps / 4.0, shortest_stitch)
-  locking = Track { ..self, max_steps: aim + lock_tolerance }
-  locks = locking.locks(count, aim)
-  if locks.opening.size > count and @join(locks, count) is some(stops) { return stops }
+fn Track.locked_stops(self, count: LockCount, ordinary: Limits) -> List<Int>? {
+  aim = max(ordinary.max_steps / 4.0, shortest_stitch)
+  locking = Limits { max_steps: aim + lock_tolerance }
+  locks = @locks(count, aim, locking)
+  if locks.opening.size > count and @join(locks, count, ordinary) is some(stops) { return stops }
 
   // The line has no room for ordinary stitches, so lock stitches go all the way around. The locks
   // are unpicked until the gap divides into stitches near the aim. Some lines don't, and need a
-  // wider range. That reaches above the aim's own only if there's no room below it.
-  near = (max(aim - lock_tolerance, shortest_stitch), locking.max_steps)
-  wide = (shortest_stitch, max(locking.max_steps, shortest_stitch + 2.0 * lock_tolerance))
-  for (min_steps, max_steps) in [near, wide] {
-    meeting = Track { ..self, min_steps, max_steps }
+  // wider range. That adds shorter stitches, and longer ones if the aim is near the shortest.
+  near = Limits { ..locking, min_steps: max(aim - lock_tolerance, shortest_stitch) }
+  wide = Limits { max_steps: max(locking.max_steps, shortest_stitch + 2.0 * lock_tolerance) }
+  for limits in [near, wide] {
     for kept in reverse 0..locks.opening.size {
-      if meeting.join(locks, kept) is some(stops) { return stops }
+      if @join(locks, kept, limits) is some(stops) { return stops }
     }
   }
 
@@ -243,8 +239,14 @@ fn Track.locked_stops(self, count: LockCount) -> List<Int>? {
 fn run_along(curve: Curve, hoop: Hoop, longest: StitchLength, lock: LockCount?) -> Run {
   claim is_sound(result, longest)
 
-  track = Track(curve, hoop, longest)
-  found = if lock is some(count) { track.locked_stops(count) } else { track.stops(0, track.end) }
+  track = Track(curve, hoop)
+  ordinary = Limits { max_steps: longest * steps_per_mm }
+  found = if lock is some(count) {
+    track.locked_stops(count, ordinary)
+  } else {
+    track.stops(0, track.end, ordinary)
+  }
+
   stops = found else panic("a line on a large enough cell can be stitched")
   Run { holes: stops.map(stop => track.hole(stop)) }
 }
