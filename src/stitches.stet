@@ -72,6 +72,18 @@ spec fn is_sound(run: Run, longest: F64) -> Bool {
     and every i in 1..run.holes.size { is_allowed(run.holes[i - 1], run.holes[i], longest * 10.0) }
 }
 
+// In steps. This is 0.1 mm over a quarter of the longest stitch, or 0.7 mm if that's more.
+spec fn longest_lock(max_steps: F64) -> F64 { max(max_steps / 4.0 + 1.0, 7.0) }
+
+// Whether a run has stitches, and its first `count` and last `count` are short enough to hold.
+spec fn is_locked(run: Run, count: Int, longest: F64) -> Bool {
+  run.holes.size > 1 and every i in 1..run.holes.size {
+    if i <= count or i >= run.holes.size - count {
+      is_allowed(run.holes[i - 1], run.holes[i], longest_lock(longest * 10.0))
+    }
+  }
+}
+
 // A smooth line with evenly spaced stops, any of which may become a hole. Stop 0 is its start, and
 // so is stop `end`. `spacing` is in the grid's units.
 type Track { ruler: Ruler, hoop: Hoop, end: Int, spacing: F64 } where end > 0
@@ -124,6 +136,7 @@ fn Track.reaches(self, from: Int, to: Int, max_steps: F64) -> Bool {
 fn Track.can_stitch(self, from: Int, to: Int, limits: Limits) -> Bool {
   claim if result { is_allowed(@hole(from), @hole(to), limits.max_steps) }
 
+  prove limits.min_steps * limits.min_steps >= 24.5
   F64(squared_steps(@hole(from), @hole(to))) >= limits.min_steps * limits.min_steps
     and @reaches(from, to, limits.max_steps)
 }
@@ -175,6 +188,8 @@ fn Track.stops(self, first: Int, last: Int, limits: Limits) -> List<Int>? {
 // Returns the two stops of the stitch that's nearest to `aim` steps long, of those that can be
 // sewn.
 fn Track.nearest_stitch(self, aim: F64, limits: Limits, choices: [(Int, Int)]) -> (Int, Int) {
+  claim choices.has(result) and is_allowed(@hole(result.0), @hole(result.1), limits.max_steps)
+
   var best: (Int, Int)? = none, least_miss = F64.infinity()
   for (from, to) in choices {
     miss = (F64(squared_steps(@hole(from), @hole(to))).sqrt() - aim).abs()
@@ -192,6 +207,10 @@ type Locks { opening: List<Int>, closing: List<Int> }
 
 // Works inward from both ends, until each has `count` stitches or they would pass each other.
 fn Track.locks(self, count: LockCount, aim: F64, limits: Limits) -> Locks {
+  claim result.opening.size == result.closing.size > 0
+  claim @leads(result.opening, 0, result.opening[result.opening.size - 1], limits)
+  claim @leads(result.closing, result.closing[0], @end, limits)
+
   // A stitch cuts across a turn, so it may cover more of the line than its own length.
   span = whole(2.0 * aim * stops_per_step)
   var opening: List<Int> = [0], closing: List<Int> = [@end]
@@ -217,8 +236,23 @@ fn Track.join(self, locks: Locks, kept: Int, limits: Limits) -> List<Int>? {
 }
 
 fn Track.locked_stops(self, count: LockCount, ordinary: Limits) -> List<Int>? {
+  require 10.0 <= ordinary.max_steps <= 120.0
+
+  claim if result is some(stops) { @leads(stops, 0, @end, ordinary) }
+  claim if result is some(stops) {
+    every i in 1..stops.size {
+      if i <= count or i >= stops.size - count {
+        is_allowed(@hole(stops[i - 1]), @hole(stops[i]), longest_lock(ordinary.max_steps))
+      }
+    }
+  }
+
   aim = max(ordinary.max_steps / 4.0, shortest_stitch)
   locking = Limits { max_steps: aim + lock_tolerance }
+  spec most = longest_lock(ordinary.max_steps)
+  prove locking.max_steps * locking.max_steps <= most * most
+  prove most * most <= ordinary.max_steps * ordinary.max_steps
+
   locks = @locks(count, aim, locking)
   if locks.opening.size > count and @join(locks, count, ordinary) is some(stops) { return stops }
 
@@ -227,7 +261,9 @@ fn Track.locked_stops(self, count: LockCount, ordinary: Limits) -> List<Int>? {
   // wider range. That adds shorter stitches, and longer ones if the aim is near the shortest.
   near = Limits { ..locking, min_steps: max(aim - lock_tolerance, shortest_stitch) }
   wide = Limits { max_steps: max(locking.max_steps, shortest_stitch + 2.0 * lock_tolerance) }
+  prove wide.max_steps * wide.max_steps <= most * most
   for limits in [near, wide] {
+    prove limits.max_steps * limits.max_steps <= most * most
     for kept in reverse 0..locks.opening.size {
       if @join(locks, kept, limits) is some(stops) { return stops }
     }
@@ -238,6 +274,7 @@ fn Track.locked_stops(self, count: LockCount, ordinary: Limits) -> List<Int>? {
 
 fn run_along(curve: Curve, hoop: Hoop, longest: StitchLength, lock: LockCount?) -> Run {
   claim is_sound(result, longest)
+  claim if lock is some(count) { is_locked(result, count, longest) }
 
   track = Track(curve, hoop)
   ordinary = Limits { max_steps: longest * steps_per_mm }
@@ -261,6 +298,11 @@ pub fn sew(curves: [Curve], hoop: Hoop, longest: StitchLength, lock: LockCount? 
   // Each line gets one run, which ends in its first hole and has no stitch too long or too short.
   claim result.runs.size == curves.size
   claim every run in result.runs { is_sound(run, longest) }
+
+  // If locks are asked for, every line has them at both ends.
+  claim if lock is some(count) {
+    every run in result.runs { is_locked(run, count, longest) }
+  }
 
   Sewing { hoop, runs: curves.map(curve => run_along(curve, hoop, longest, lock)) }
 }
