@@ -164,8 +164,11 @@ fn walk(
       is_visited[i] == ((old is_visited)[i] or any earlier in passed { earlier.at == i })
     }
 
+    // The corners so far are ready for this place's piece.
     invariant is_ready(loops, chosen, corners, place)
     invariant origin(loops, chosen, corners, place) == start_of(loops, chosen, start)
+
+    // The line so far is made of the pieces of the places that were passed.
     invariant draws(loops, chosen, corners, passed, place)
 
     is_visited[place.at] = true

@@ -163,6 +163,7 @@ pub proof fn each_region_has_one_line(mask: Mask, loops: [Loop], joins: [Splice]
       any line in found { line.visits_block(x, y) }
     }
   } by {
+    // The block's tree is one of those that were walked.
     prove firsts.has(tree_at(loops, joins, x, y))
     if firsts.find(tree_at(loops, joins, x, y)) is some(i) {
       block_is_visited(mask, loops, joins, found[i], x, y)

@@ -56,6 +56,7 @@ pub proof fn trees_span(loops: [Loop], choices: [Splice], chosen: [Splice]) {
   prove every from: Size, direction: Direction, to: Size {
     if can_splice(loops, from, direction, to) { tree_of(chosen, from) == tree_of(chosen, to) }
   } by {
+    // The same two loops can be spliced from that end.
     goes_both_ways(loops, from, direction, to)
   }
 }
