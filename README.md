@@ -6,7 +6,7 @@ without cutting the thread. The line turns more tightly where the design should 
     stet build
     tmp/main examples/butterfly.txt -o butterfly.svg
     tmp/main examples/heart.txt --style stripes --cell-size 12.7 -o heart.svg
-    tmp/main examples/heart.txt -o heart.svg --stitches heart.dst --stitch-length 3
+    tmp/main examples/heart.txt -o heart.svg --stitches heart.dst --stitch-length 3 --lock 4
     printf '++++++\n++##++\n++++++\n' | tmp/main - --style wander --seed 7 > patch.svg
 
 ## The mask
@@ -24,6 +24,7 @@ It keeps half a cell clear of the edge, so a part has to be two cells wide for i
 | `--seed N` | Another number gives another design. Stripes hardly change. The default is 1. |
 | `--stitches FILE` | Also save a Tajima DST file for the machine. Cells have to be 5 mm or more. |
 | `--stitch-length MM` | With `--stitches`, the longest stitch, from 1 to 12 millimeters. The default is 2.5. |
+| `--lock N` | With `--stitches`, begin and end each line with N lock stitches, from 1 to 10. |
 
 ## The picture
 The SVG is life size. Each region has one closed path, with a green dot where it starts. Cells that
@@ -53,6 +54,21 @@ is 3 and any old stitch file is kept. Without `--out`, that includes a closed pi
 that's nearly full takes half a minute at the defaults, or up to three with long stitches on small
 dark cells.
 
+## Locks
+With `--lock N`, the first N stitches of each line and its last N are tiny, so that the cut ends don't
+work loose. They go forward along the line, and are drawn, counted and measured like the others.
+
+Each is within 0.1 mm of a quarter of the stitch length, which is 0.525 to 0.725 mm by default, except
+that:
+- None is under 0.5 mm. With a stitch length under 2 mm, they aim for 0.5 mm.
+- A long one is shortened at a tight turn, like any other stitch.
+- A line that's too short for both locks is sewn once around, wholly in lock stitches, so it may have
+  fewer than you asked for. If it doesn't divide evenly, those where the locks meet are shorter, or
+  up to 0.7 mm long.
+
+Locks add little time unless there are very many lines. With `--lock 10`, 110,000 small circles take
+13 seconds at the defaults, or three and a half minutes with 12 mm stitches that don't divide them.
+
 ## How it works
 `loops` puts a large loop on each crossing of the grid that has room, or four small ones next to a
 dark cell. `splices` finds where neighbors can be joined, `styles` prices those places, and the
@@ -77,6 +93,9 @@ Also proved:
 - The walk around each tree comes to an end.
 - There are as many runs of stitches as lines. Each ends in its first hole, and after rounding, none
   of its stitches is under 0.5 mm or over the length that was asked for.
+- With `--lock N`, every run has stitches, and none of its first N or last N is over a quarter of the
+  stitch length plus 0.1 mm, or 0.7 mm if that's more. That they're no shorter than they should be is
+  only tested, and so is the tighter limit for stitch lengths under 2.4 mm.
 - The stitch and jump records, read by the format's table of bits, put the needle in exactly those
   holes, in order, with three or more jumps before each run and none inside one. Putting them in a
   file, between its header and its last record, is only tested.
@@ -109,6 +128,10 @@ touch, stay 7/16 of a cell from the edge, visit every usable cell, and follow th
 its start to within 1/16 of a cell. For random masks and the examples, a separate reader sews the
 saved file, and compares it with its header, the summary and the picture at its printed size. No
 real machine has tried one.
+
+The same checks are run with locks, on every 3 by 3 mask, random masks, and lone loops whose locks
+overlap, just meet or leave room. Other tests check that no holes are wasted between the locks, and
+that one run without `--lock` gives the same bytes as it did before there were locks.
 
 Random masks are also painted, alone and side by side, to check that each line, dot and red mark can
 be seen. Other tests run the command, and tell each style by its look on two square masks. They also
