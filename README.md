@@ -77,39 +77,44 @@ corners, and `picture` writes the SVG. For a stitch file, `hoop` places the grid
 `stitches` picks the holes, and `dst` encodes them.
 
 ## What's proved and what's tested
-Proved, for every mask once it has been read, and every style and seed. These four are about the
-lines *before their corners are rounded* (`sharp_lines` in src/design.stet):
+A cell is *usable* if it lies in a 2 by 2 block of the shape, and a *region* is a chain of such blocks
+that overlap.
+
+These four rules are proved for every mask, style and seed, but only of the lines *before their
+corners are rounded* (`sharp_lines` in src/design.stet). For the rounded lines and the stitches,
+they're only tested.
 - Each region gets exactly one closed line, and there are no other lines.
 - No line crosses, touches or retraces itself, and no two lines enter the same cell.
 - A line stays inside its region, at least an eighth of a cell from the mask's edge.
 - Every usable cell is visited.
 
-Also proved:
-- The cells that are listed as unfilled are exactly those of the shape that lie in no 2 by 2 block
-  of it. The gaps that are listed for a red bar are exactly those between two usable cells that
-  share a side but no such block.
-- Before the loops are spliced, the square that each one is given lies at least half a cell inside
-  the shape, each usable cell overlaps such a square, and no large loop's square overlaps a dark cell.
-- The walk around each tree comes to an end.
-- There are as many runs of stitches as lines. Each ends in its first hole, and after rounding, none
-  of its stitches is under 0.5 mm or over the length that was asked for.
-- With `--lock N`, every run has stitches, and none of its first N or last N is over a quarter of the
-  stitch length plus 0.1 mm, or 0.7 mm if that's more. That they're no shorter than they should be is
-  only tested, and so is the tighter limit for stitch lengths under 2.4 mm.
-- The stitch and jump records, read by the format's table of bits, put the needle in exactly those
-  holes, in order, with three or more jumps before each run and none inside one. Putting them in a
-  file, between its header and its last record, is only tested.
-- The picture is given the same stitches as the encoder. Drawing them is only tested.
-- The style, seed and cell size that the command reads are the ones that it passes on to the design
-  and the picture. What's done with them is only tested.
-- A file that `--out` or `--stitches` names is saved only after a check has found no mask in it. The
-  check itself is only tested.
+Proved of the stitches:
+- Each line gets one run of stitches, which ends in its first hole. That the run goes around its
+  line, at the size that you asked for, is only tested.
+- No stitch is under 0.5 mm or over your stitch length.
+- With `--lock N`, every run has stitches, and none of its first N or last N is over a quarter of your
+  stitch length plus 0.1 mm, or 0.7 mm if that's more. A short run may have fewer than N in all. The
+  other limits under "Locks" are only tested, and a short line can miss them (see REVIEWS.md).
+- Runs are turned into machine moves that put the needle in exactly their holes, in order, with three
+  or more jumps before each run and none inside one. That the saved file and the picture both hold
+  those runs is only tested, and so is the file's header.
 
-The proofs don't rule out a panic, running out of memory, or an endless loop outside the walk.
-Each stitch's length, and its distance from the line, are checked as it's chosen, and it's only
-tested that the search always finds stitches that pass. No other rule of the design is checked at
-run time. The longer arguments are in src/proofs/, and src/stretches.stet defines what it means to
-be on a line.
+Also proved:
+- The cells that are picked for a red cross are exactly those of the shape that aren't usable. The
+  gaps that are picked for a red bar are exactly those between two usable cells that share a side but
+  no 2 by 2 block.
+- Before they're joined, the loops lie at least half a cell inside the shape, and no large loop lies
+  on a dark cell. That dark zones end up with tighter turns is only tested.
+- Your style and seed reach the design unchanged, and your cell size reaches the picture. What's done
+  with them is only tested.
+- A file that `--out` or `--stitches` names is saved only after a check has found no mask in it. The
+  check itself is only tested, and it doesn't protect a mask that has a stray character.
+
+The proofs don't rule out a panic, running out of memory, or an endless loop, except that the walk
+around each tree is proved to end. Each stitch's length, and its distance from the line, are checked
+as it's chosen. The command panics if it can't find stitches that pass, and it's only tested that it
+always can. No other rule of the design is checked at run time. The longer arguments are in
+src/proofs/, and src/stretches.stet defines what it means to be on a line.
 
 Reading the mask, rounding, measuring, the styles and writing the SVG are only tested. So the tests
 read the finished SVG back, for every 3 by 3 mask, every light 4 by 4 mask, random masks and the
