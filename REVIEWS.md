@@ -52,3 +52,51 @@ README.md or NOTES.md allows each of these, and I saw each happen.
 - **12 mm stitches can take minutes on the largest masks.** 110,889 small circles with `-c 19.913
   --lock 10` took 279 s, against 5 s without locks, but that quilt is 20 m wide. A dark one of 5 m
   took 144 s. No quilt of 3 m that I tried took over 23 s.
+
+## 2027-01-07, at 574046c (a second look at the same code)
+One more bug was found. It's very small, and wasn't seen with a stitch length under 5 mm. The bug
+above is still there.
+
+### What I tried
+- The smooth line, read back from 4,000 masks of up to 36 by 36 cells, many with slanting necks or
+  scattered dark cells. Regions, starts, direction and lengths were right, and no dark turn was wider
+  than a light one. Each line kept 0.17 of a cell from itself, and half a cell from the edge.
+- Pictures in Chromium: each style, an island in a frame, a 3 m border, red marks, stitches, and a
+  mask of a million cells.
+- 30,000 small stitched masks, for panics, stitches that double back, and holes used twice or wasted.
+  In 16 a hole needlessly split a straight stitch, which I don't count as a bug.
+- 1,677 lines with room for both locks, asking of each shortened lock stitch whether it had to be.
+- Names of 255 bytes or not in UTF-8, folders and devices as outputs, closed streams, UTF-16, lone CRs,
+  the largest seeds, and very long thin masks. SIGINT, SIGTERM and SIGKILL during a save each kept
+  the old stitch file.
+
+### Bug: a lock stitch is shortened at a turn where it needn't be
+    printf '++++\n++++\n++++\n++++\n' |
+      tmp/main - -c 6 --stitch-length 10 --lock 2 -o m.svg --stitches m.dst
+
+**Right answer:** the second stitch is 2.4 to 2.6 mm. The locks don't meet here, so NOTES.md allows a
+shorter one "only where it has to be: to stay within 1/16 of a cell of a turn", which is 0.375 mm. In
+tenths of a millimeter, a stitch from the same hole, (-52, 73), to the line's point (-45, 50) is
+2.40 mm long and strays 0.356 mm.
+
+**What it did:** it exited with 0, and that stitch ends at (-45, 52), so it's 2.21 mm.
+
+Likewise, a dark 3 by 3 mask with `-s wander -c 6 --stitch-length 6 --lock 5` gets a fifth stitch of
+1.30 mm, from (-38, 4) to (-31, -7). One to (-30, -8) is 1.44 mm, and strays only 0.306 mm. Of the
+1,677 lines, 145 had such a stitch. It would hardly show on cloth, so the owner may prefer to loosen
+the sentence in NOTES.md.
+
+### For the owner to decide
+- **Some viewers can't open the picture of a dense bed-size quilt.** A dark mask of 210 by 210 cells
+  with `--stitches` and the defaults is a quilt of 2.1 m. The run exits with 0, but its line is one
+  path of over 10 MB, which librsvg refuses with "XML parse error". It also refuses a dark 300 by 300
+  with `-s wander` and no stitches. Chromium shows both, and librsvg loads the first at 200 by 200.
+- **A mask that's saved during a run can be overwritten.** With a dark 100 by 100 mask `big` and any
+  mask `m`, `tmp/main big --stitches x | { sleep 3; cp m x; cat > /dev/null; }` exits with 0 and leaves
+  a stitch file in `x`. That's unlikely in use, but it isn't among the exceptions in NOTES.md. A mask
+  in UTF-16 is overwritten too, like one with a stray character.
+- **A stippled half tone is sewn fully dark.** Rows of `#+#+…` and `++++…` by turns are a quarter
+  dark, but at 20 by 20 they give the same bytes as a mask of all `#`. This follows from NOTES.md's
+  rule that tight turns reach half a cell beyond a dark cell. README.md doesn't warn of it.
+- **A light border that's three cells wide gets no spirals.** With the default style it looks like
+  `wander`, and nothing says so.
