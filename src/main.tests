@@ -106,6 +106,23 @@ test "no run saves over a mask, however it gets its own" (width: Side, height: S
   })
 }
 
+test "a mask with one slip is kept" with scenarios {
+  in_utf16: List<u8> = [0xff, 0xfe, '+', 0, '+', 0, '\n', 0, '+', 0, '+', 0]
+  typed = each(copy "##\t\n##\n".bytes, copy "Patch\n++\n++\n".bytes, in_utf16)
+  option = each("--out", "--stitches")
+  with_tool(() => {
+    write_file("mine", typed)
+    for source in ["kite", "-"] {
+      expect run_command("{source} {option} mine", input: kite) == CommandResult {
+        exit_code: 2,
+        stderr: "oneline: {option} would overwrite another kind of file (see --help)\n",
+      }
+
+      expect read_file_bytes("mine") == typed
+    }
+  })
+}
+
 test "a file that isn't a mask is replaced" with scenarios {
   contents = each("", "\n", ". .\n", "##\nnotes\n", "<svg>\n##\n</svg>\n")
   with_tool(() => {
