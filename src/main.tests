@@ -123,13 +123,23 @@ test "a mask with one slip is kept" with scenarios {
   })
 }
 
-test "a file that isn't a mask is replaced" with scenarios {
-  contents = each("", "\n", ". .\n", "##\nnotes\n", "<svg>\n##\n</svg>\n")
+test "an output replaces just an empty file, or one of its own kind" (rest: List<u8>)
+    with scenarios {
+  (option, mark) = each(("--out", "<svg"), ("--stitches", "LA:"))
   with_tool(() => {
-    for source in ["kite", "-"] {
-      write_file("old.svg", contents)
-      expect run_command("{source} -o old.svg", input: kite).exit_code == 0
-      expect read_file("old.svg") == run_command("kite").stdout
+    expect run_command("kite {option} fresh").exit_code == 0
+    for start in ["", "\n", "<svg", "<sv", "<SVG", " <svg", "\u{feff}<svg", "<?xml", "LA:", "LA"] {
+      for contents in [copy start.bytes, concat([start, rest])] {
+        write_file("mine", contents)
+        ran = run_command("kite {option} mine")
+        if contents.is_empty() or contents.starts_with(mark) {
+          expect ran.exit_code == 0 and read_file_bytes("mine") == read_file_bytes("fresh")
+        } else {
+          expect read_file_bytes("mine") == contents
+          expect ran.exit_code == 2 and ran.stdout == ""
+          expect ran.stderr.contains("{option} would overwrite")
+        }
+      }
     }
   })
 }
