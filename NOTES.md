@@ -21,6 +21,7 @@
 10. When I ask for locks, every line is locked at both ends.
 11. Without `--lock`, my picture, stitch file and summary are exactly as they were before there were
     locks.
+12. Neither output replaces a file of another kind, or the other output.
 
 ## Other rules
 - A cell is *usable* if it's in some 2 by 2 block of the mask, wherever that block lies on the grid.
@@ -28,9 +29,9 @@
   regions, and is marked.
 - No dark turn is wider than any light one, and dark turns are tighter on average, so dark spirals
   may be square. Turns are measured on the smooth line, which the stitches follow.
-- Neither `--out` nor `--stitches` replaces a file that holds a mask, whether it's the run's own or
-  another. The run can't guard a file that isn't a mask until it's been filtered, or one that the
-  shell opens by `>` or `>>`. An old file that can't be read isn't replaced either.
+- An old file that can't be read isn't replaced.
+- A name such as `/dev/stdout` is judged by the file that it leads to. So `-o /dev/stdout >> FILE` is
+  refused if FILE is of another kind.
 - Tight turns reach half a cell beyond a dark cell, so a single dark cell still shows, but a light
   stripe that's one cell wide between dark cells doesn't.
 - No turn in a dark zone has a radius over 1/8 of a cell. None in a light zone has one under 1/4,

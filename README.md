@@ -18,13 +18,16 @@ It keeps half a cell clear of the edge, so a part has to be two cells wide for i
 
 | Option | Meaning |
 |-|-|
-| `-o`, `--out FILE` | Save the SVG instead of printing it. A file that holds a mask is never replaced. |
+| `-o`, `--out FILE` | Save the SVG instead of printing it. |
 | `-s`, `--style NAME` | `spirals` (the default), `stripes` or `wander`. |
 | `-c`, `--cell-size MM` | The side of a cell, from 0.1 to 10000 millimeters. The default is 10. |
 | `--seed N` | Another number gives another design. Stripes hardly change. The default is 1. |
 | `--stitches FILE` | Also save a Tajima DST file for the machine. Cells have to be 5 mm or more. |
 | `--stitch-length MM` | With `--stitches`, the longest stitch, from 1 to 12 millimeters. The default is 2.5. |
 | `--lock N` | With `--stitches`, begin and end each line with N lock stitches, from 1 to 10. |
+
+An existing regular file is replaced only if it's empty, or begins `<svg` (for `--out`) or `LA:` (for
+`--stitches`). Otherwise nothing is written, and the exit code is 2. Either may name a pipe or a device.
 
 ## The picture
 The SVG is life size. Each region has one closed path, with a green dot where it starts. Cells that
@@ -47,8 +50,8 @@ The picture then draws the stitches, and a blue cross at the origin. Every lengt
 The caption adds their count and the hoop, which is the smallest rectangle that's centered on the
 origin and holds every hole.
 
-Nothing is written if there's no line to sew (exit code 1), if `--stitches` names a mask or the same
-file as `--out` (2), or if the design is too large for the format (2), which holds under 10 million
+Nothing is written if there's no line to sew (exit code 1), if `--stitches` names the same file as
+`--out` (2), or if the design is too large for the format (2), which holds under 10 million
 stitches and jumps, less than 10 m from the origin. If either output can't be written, the exit code
 is 3 and any old stitch file is kept. Without `--out`, that includes a closed pipe. A file
 that's nearly full takes half a minute at the defaults, or up to three with long stitches on small
@@ -107,8 +110,8 @@ Also proved:
   on a dark cell. That dark zones end up with tighter turns is only tested.
 - Your style and seed reach the design unchanged, and your cell size reaches the picture. What's done
   with them is only tested.
-- A file that `--out` or `--stitches` names is saved only after a check has found no mask in it. The
-  check itself is only tested, and it doesn't protect a mask that has a stray character.
+- A file that `--out` or `--stitches` names is saved only after it has passed a check of its kind. The
+  check itself is only tested, and so is which kind each option asks for.
 
 The proofs don't rule out a panic, running out of memory, or an endless loop, except that the walk
 around each tree is proved to end. Each stitch's length, and its distance from the line, are checked

@@ -63,31 +63,22 @@ claim before picture.svg(_, _, _, sewing) {
   if sewing is some(drawn) { dst.encode(drawn.runs) returned _ }
 }
 
-// A file is only replaced once it's been found not to be a mask.
+// A file is only replaced once it's been checked.
 claim before io.save_or_print(out, _) {
-  if out is some(file) { last holds_mask(file) returned false }
+  if out is some(file) { last is_other_kind(file, _) returned false }
 }
 
-// This reads by lines, so that it can stop at the top of a large old picture.
-fn holds_mask(file: Path) -> Bool {
+// Whether this is a regular file that isn't empty and doesn't begin with `mark`.
+fn is_other_kind(file: Path, mark: Str) -> Bool {
   if io.stat(file)?.kind != :file { return false }
-  var reader = io.reader(file), has_cells = false
-  while reader.read_line() is some(row) {
-    _ = mask.parse(row) catch e {
-      if e == :empty { continue }
-      return false
-    }
-
-    has_cells = true
-  }
-
-  has_cells
+  var reader = io.reader(file)
+  reader.fill(mark.size) > 0 and not reader.buffered().starts_with(mark)
 }
 
-table Clash        | message: LogLine {
-  out_is_mask      | "--out would overwrite a mask"
-  stitches_is_mask | "--stitches would overwrite a mask"
-  same_file        | "--stitches names the same file as --out"
+table Clash     | message: LogLine {
+  out_kind      | "--out would overwrite another kind of file"
+  stitches_kind | "--stitches would overwrite another kind of file"
+  same_file     | "--stitches names the same file as --out, and would overwrite it"
 }
 
 type NothingToSew {}
@@ -96,12 +87,13 @@ type PictureError { problem: io.Error }
 // This goes by what's in the file, since a pipe doesn't say where the run's own mask came from.
 fn check_out(out: Path?) {
   file = out else return
-  is_mask = holds_mask(file) catch problem { fail PictureError { problem } }
-  if is_mask { fail Clash.out_is_mask }
+  is_other = is_other_kind(file, "<svg") catch problem { fail PictureError { problem } }
+  if is_other { fail Clash.out_kind }
 }
 
 fn are_one_file(out: Path, stitch_file: Path) -> Bool {
-  if io.stat(out) is not none or io.stat(stitch_file) is not none {
+  old_picture = io.stat(out) catch problem { fail PictureError { problem } }
+  if old_picture is not none or io.stat(stitch_file) is not none {
     return io.is_same_file(out, stitch_file)
   }
 
@@ -117,9 +109,9 @@ fn write_picture(out: Path?, svg: Str) {
 }
 
 fn write_both(out: Path?, svg: Str, stitch_file: Path, contents: [u8]) {
-  check_out(out)
-  if holds_mask(stitch_file) { fail Clash.stitches_is_mask }
   if out is some(file) and are_one_file(file, stitch_file) { fail Clash.same_file }
+  check_out(out)
+  if is_other_kind(stitch_file, "LA:") { fail Clash.stitches_kind }
 
   // The stitch file is begun first and put in place last. So a bad place for it is found before the
   // picture is touched, and a picture that fails leaves the old stitch file.

@@ -10,14 +10,16 @@ import ./sewn { Tenths }
 
 const kite = "++\n++##\n"
 const square = "++++++\n".repeat(6)
+const old_picture = "<svg>old</svg>"
+const old_stitches = "LA:old design\r"
 
 fn with_tool(scene: fn()) {
   files: [(Str, [u8])] = [
     ("kite", kite),
     ("square", square),
     ("typo", "##\n#x\n"),
-    ("old.svg", "an old picture"),
-    ("old.dst", "old stitches"),
+    ("old.svg", old_picture),
+    ("old.dst", old_stitches),
   ]
   scenarios.run(main, autostart: false, files: files, scene)
 }
@@ -78,7 +80,7 @@ test "a bad mask exits with 1, and leaves the old picture alone" with scenarios 
   with_tool(() => {
     message = "oneline: line 2, column 2: expected # (dark), + (light), or . or a space (outside)\n"
     expect run_command("typo -o old.svg") == CommandResult { exit_code: 1, stderr: message }
-    expect read_file("old.svg") == "an old picture"
+    expect read_file("old.svg") == old_picture
     expect run_command("-", input: "") == CommandResult {
       exit_code: 1,
       stderr: "oneline: the mask has no # (dark) or + (light) cells\n",
@@ -292,6 +294,20 @@ test "a ring with blanks around it needs only its own hoop, and two regions get 
   })
 }
 
+test "a run replaces what an earlier one saved, but not with the other output" with scenarios {
+  with_tool(() => {
+    write_file("m.svg", "")
+    for _ in 0..2 {
+      expect run_command("- -o m.svg --stitches old.dst", input: "++\n++\n") == CommandResult {
+        stderr: "1 line, total length 15.1 mm, 7 stitches, hoop 4.6 by 5.0 mm\n",
+      }
+    }
+
+    expect run_command("kite -o old.dst").stderr.contains("--out would overwrite")
+    expect run_command("kite --stitches m.svg").stderr.contains("--stitches would overwrite")
+  })
+}
+
 test "a run that's refused writes nothing" with scenarios {
   with_tool(() => {
     write_file("thin", "+#+\n")
@@ -314,6 +330,10 @@ test "a run that's refused writes nothing" with scenarios {
       ("square --stitches kite", 2, "--stitches"),
       ("kite -o old.svg --stitches kite", 2, "--stitches"),
       ("kite -o kite --stitches old.dst", 2, "--out"),
+      ("kite -o old.dst", 2, "--out would overwrite"),
+      ("kite -o old.dst --stitches old.svg", 2, "--out would overwrite"),
+      ("kite -o typo --stitches new", 2, "--out would overwrite"),
+      ("kite -o new --stitches old.svg", 2, "--stitches would overwrite"),
       ("kite -o new --stitches ./new", 2, "--stitches"),
       ("kite -o ./old.svg --stitches old.svg", 2, "--stitches"),
       ("wide -c 10000 --stitches new", 2, "too large"),
@@ -324,7 +344,7 @@ test "a run that's refused writes nothing" with scenarios {
       refused = run_command(command)
       expect refused.exit_code == exit_code and refused.stdout == ""
       expect refused.stderr.contains(message)
-      expect read_file("old.svg") == "an old picture" and read_file("old.dst") == "old stitches"
+      expect read_file("old.svg") == old_picture and read_file("old.dst") == old_stitches
       expect read_file("kite") == kite and read_file_bytes("new") is none
     }
   })
@@ -343,7 +363,7 @@ test "if either output can't be reached, neither is written" with scenarios {
       failed = run_command("kite {options}")
       expect failed.exit_code == 3 and failed.stdout == ""
       expect failed.stderr.contains("couldn't write the {output}")
-      expect read_file("old.svg") == "an old picture" and read_file("old.dst") == "old stitches"
+      expect read_file("old.svg") == old_picture and read_file("old.dst") == old_stitches
     }
   })
 }
@@ -356,7 +376,7 @@ test "wherever the disk fills up, the old stitch file is kept" with scenarios {
     if exit_code == 0 {
       expect room > 1000 and saved_runs("old.dst").size == 1
     } else {
-      expect room < 2900 and exit_code == 3 and read_file("old.dst") == "old stitches"
+      expect room < 2900 and exit_code == 3 and read_file("old.dst") == old_stitches
     }
   })
 }
