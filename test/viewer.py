@@ -25,3 +25,16 @@ def check_opens(name, rows, *options):
 
 check_opens("a dark quilt", ["#" * 210] * 210)
 check_opens("two dark halves", ["#" * 119 + "." + "#" * 119] * 240)
+
+# The largest quilt that has to open is cut into patches, from one long line to 10,000 short ones.
+# Many lines of one size can be as hard to open as a long one.
+for width, height, options in [
+    (300, 300, []),
+    (99, 99, ["-s", "stripes"]),
+    (9, 300, []),
+    (29, 29, ["-s", "wander", "--lock", "10"]),
+    (2, 2, ["--lock", "10"]),
+]:
+    row = (("#" * width + ".") * 100)[:300]
+    rows = (([row] * height + [""]) * 100)[:300]
+    check_opens(f"patches of {width} by {height}", rows, *options)
