@@ -19,9 +19,10 @@
 8. No stitch is longer than I asked, or shorter than 0.5 mm.
 9. The machine sews exactly what the picture shows, at that size and unmirrored.
 10. When I ask for locks, every line is locked at both ends.
-11. Without `--lock`, my picture, stitch file and summary are exactly as they were before there were
-    locks.
+11. Without `--lock`, a run that succeeds gives the stitch file, summary and picture that it always
+    has, except for a stitched picture over 9 MB.
 12. Neither output replaces a file of another kind, or the other output.
+13. A line that's drawn in pieces still shows exactly the stitches that the machine sews.
 
 ## Other rules
 - A cell is *usable* if it's in some 2 by 2 block of the mask, wherever that block lies on the grid.

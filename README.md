@@ -50,6 +50,10 @@ The picture then draws the stitches, and a blue cross at the origin. Every lengt
 The caption adds their count and the hoop, which is the smallest rectangle that's centered on the
 origin and holds every hole.
 
+If that picture would be over 9.5 MB, its long lines are drawn in consecutive pieces of about 1 MB, with
+blank rows between them, so that viewers built on librsvg can open it. It looks the same, and each
+piece's title gives the length of its whole line.
+
 Nothing is written if there's no line to sew (exit code 1), if `--stitches` names the same file as
 `--out` (2), or if the design is too large for the format (2), which holds under 10 million
 stitches and jumps, less than 10 m from the origin. If either output can't be written, the exit code

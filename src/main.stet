@@ -48,7 +48,7 @@ claim before design.fill(_, style, seed) {
   }
 }
 
-claim before picture.svg(_, _, cell_size, _) {
+claim before picture.svg(_, _, cell_size, _, _) {
   any cli.read<Options>(_, _, _, _, _) returned options { identical(cell_size, options.cell_size) }
 }
 
@@ -59,7 +59,7 @@ claim before stitches.sew(_, _, longest, lock) {
 }
 
 // The stitches that are drawn are ones that were encoded for the machine.
-claim before picture.svg(_, _, _, sewing) {
+claim before picture.svg(_, _, _, sewing, _) {
   if sewing is some(drawn) { dst.encode(drawn.runs) returned _ }
 }
 

@@ -17,6 +17,14 @@ const min_page_cells = 16
 const usual_places = 3
 const hole_places = 6
 
+// librsvg gives up once it holds 10 MB of a file. It only lets go of what it has read if it's
+// between elements near the end of a 4,000-byte block, which a longer run of blanks makes sure of.
+const gap_size = 8192
+
+// In bytes. A stitched picture over `whole` has its lines cut into pieces of about `piece`, with a
+// gap after each, or after as many short lines as come to that size.
+pub data SizeLimits { whole: Int = 9_500_000, piece: Int = 1_000_000 }
+
 fn number(value: F64, places: Int = usual_places) -> Text {
   value.to_fixed(places).without_trailing_zeros()
 }
@@ -114,11 +122,41 @@ fn line_path(design: Design, sewing: Sewing?, index: Int) -> Text {
   run_path(stitched.runs[index], stitched.hoop)
 }
 
-fn line_element(index: Int, path: Str, length: Str) -> Html {
+fn line_element(index: Int, path: Str, length: Str, caps: Str? = none) -> Html {
   """
-    <path class="line" d="{path}"><title>Line {index + 1}: {length}</title></path>
+    <path class="line" d="{path}" stroke-linecap="{caps}"><title>Line {index + 1}: {length}</title></path>
 
     """
+}
+
+// Cuts a run's path into open ones, each of which begins in the hole where the one before ends.
+fn each_piece(path: Str, size: Int, draw: fn(Str)) {
+  if path.size <= size { return draw(path) }
+  var rest = path.trim_prefix("M").trim_suffix(" Z")
+  while rest.size > size and rest[size..].find_bytes(" L") is some(extra) {
+    holes = rest[..size + extra]
+    draw("M{holes}")
+    rest = rest[(holes.find_last('L') else panic("a piece has room for a stitch")) + 1..]
+  }
+
+  draw("M{rest}")
+}
+
+fn lines_in_pieces(take paths: List<Text>, lengths: [Text], size: Int) -> List<Html> {
+  var elements = List<Html>(), since_gap = 0
+  for i, path in take paths {
+    each_piece(path, size, piece => {
+      // Two round ends in one hole look just like the round corner at any other.
+      elements.push(line_element(i, piece, lengths[i], caps: "round"))
+      since_gap += piece.size
+      if since_gap >= size {
+        elements.push("{" ".repeat(gap_size)}\n")
+        since_gap = 0
+      }
+    })
+  }
+
+  elements
 }
 
 fn circle(at: Position, places: Int, class: Str, radius: F64) -> Html {
@@ -174,7 +212,13 @@ fn legend(design: Design, sewing: Sewing?) -> Text {
   text
 }
 
-pub fn svg(mask: Mask, design: Design, cell_size: CellSize, sewing: Sewing? = none) -> Text {
+fn page_around(
+  lines: [Html],
+  mask: Mask,
+  design: Design,
+  cell_size: CellSize,
+  sewing: Sewing?,
+) -> Text {
   inner_width = F64(max(mask.width(), min_page_cells) * cell_units)
   halo_radius = max(3.0, inner_width / 70.0)  // A start has to be easy to find on a large page too.
 
@@ -191,9 +235,6 @@ pub fn svg(mask: Mask, design: Design, cell_size: CellSize, sewing: Sewing? = no
   var height = margin + baseline + font_size * 1.5 + margin
   if sewing is not none { height = height.ceil() }  // A rounded fraction would change the scale.
 
-  lengths = line_lengths(design, sewing).map(length => length_text(length, cell_size))
-  lines =
-    List.filled_by(lengths.size, i => line_element(i, line_path(design, sewing, i), lengths[i]))
   joins = sewing.map(_ => "round")  // A mitered corner would reach past its hole.
   halos = circles_at_starts(design, sewing, "halo", halo_radius)
   starts = circles_at_starts(design, sewing, "start", 1.3)
@@ -222,4 +263,28 @@ pub fn svg(mask: Mask, design: Design, cell_size: CellSize, sewing: Sewing? = no
 
     """
   page.xml()
+}
+
+pub fn svg(
+  mask: Mask,
+  design: Design,
+  cell_size: CellSize,
+  sewing: Sewing? = none,
+  limits: SizeLimits = SizeLimits {},
+) -> Text {
+  lengths = line_lengths(design, sewing).map(length => length_text(length, cell_size))
+  paths = List.filled_by(lengths.size, i => line_path(design, sewing, i))
+  var size = page_around([], mask, design, cell_size, sewing).size
+  for i, path in paths {
+    size += line_element(i, "", lengths[i]).text().size + path.size
+  }
+
+  // Without stitches, the picture is what gets sewn, so each line has to stay one closed path.
+  lines = if sewing is not none and size > limits.whole {
+    lines_in_pieces(paths, lengths, limits.piece)
+  } else {
+    List.filled_by(paths.size, i => line_element(i, paths[i], lengths[i]))
+  }
+
+  page_around(lines, mask, design, cell_size, sewing)
 }
