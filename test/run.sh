@@ -86,6 +86,16 @@ expect_same_file mask.dst twin.dst
 "$PROGRAM" mask -o /dev/fd/3 --stitches piped.dst 3>&1 2> err | cmp - picture.svg
 "$PROGRAM" mask -o piped.svg --stitches /dev/fd/3 3>&1 2> err | cmp - mask.dst
 
+# Without --out, the picture needs standard output to itself. Here that's the file out.
+expect_shared_output() {
+  expect_exit 2 "$PROGRAM" mask --stitches "$1"
+  expect_text err '--stitches names the place where standard output goes'
+  [ ! -s out ]
+}
+
+expect_shared_output out
+expect_shared_output /dev/stdout
+
 # This picture is too large to wait in a pipe.
 awk 'BEGIN { for (y = 0; y < 500; y++) print "##########" }' > tall
 {
