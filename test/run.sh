@@ -96,6 +96,34 @@ expect_shared_output() {
 expect_shared_output out
 expect_shared_output /dev/stdout
 
+# Whatever it's called, and whether it's a file or a pipe, no place gets both outputs.
+ln out hard-out
+ln -s out soft-out
+ln -s /dev/stdout soft-stdout
+mkfifo queue
+for picture in '' '-o /dev/stdout'; do
+  for name in ./out here/out hard-out soft-out /dev/fd/1 /dev/fd/3 soft-stdout; do
+    code=0
+    "$PROGRAM" mask $picture --stitches "$name" > out 3>&1 2> err || code=$?
+    [ "$code" = 2 ] && [ ! -s out ] || { echo "$name shared a file, and gave $code"; exit 1; }
+    expect_text err '--stitches'
+  done
+
+  for name in queue /dev/stdout /dev/fd/1 /dev/fd/3 soft-stdout; do
+    code=0
+    cat queue > out &
+    "$PROGRAM" mask $picture --stitches "$name" > queue 3>&1 2> err || code=$?
+    wait
+    [ "$code" = 2 ] && [ ! -s out ] || { echo "$name shared a pipe, and gave $code"; exit 1; }
+    expect_text err '--stitches'
+  done
+done
+
+# Two places each get their own, even if both are pipes.
+"$PROGRAM" mask --stitches /dev/null 2> err | cmp - picture.svg
+{ "$PROGRAM" mask --stitches /dev/fd/3 2> err | cat > out; } 3>&1 | cmp - mask.dst
+cmp out picture.svg
+
 # This picture is too large to wait in a pipe.
 awk 'BEGIN { for (y = 0; y < 500; y++) print "##########" }' > tall
 {
