@@ -57,4 +57,4 @@
 - The stitch file is put in place last. If its place is bad, no picture is written. If the disk fills
   up or fails at that last step, the new picture may stand beside the old stitch file. If only the
   folder's final sync fails, the run exits with 3 though both files are new.
-- Without `--out`, nothing stops `--stitches` from naming the place where standard output goes.
+- Both outputs can't go to one device either, even /dev/null.

@@ -54,12 +54,12 @@ If that picture would be over 9.5 MB, its long lines are drawn in consecutive pi
 blank rows between them, so that viewers built on librsvg can open it. It looks the same, and each
 piece's title gives the length of its whole line.
 
-Nothing is written if there's no line to sew (exit code 1), if `--stitches` names the same file as
-`--out` (2), or if the design is too large for the format (2), which holds under 10 million
-stitches and jumps, less than 10 m from the origin. If either output can't be written, the exit code
-is 3 and any old stitch file is kept. Without `--out`, that includes a closed pipe. A file
-that's nearly full takes half a minute at the defaults, or up to three with long stitches on small
-dark cells.
+Nothing is written if there's no line to sew (exit code 1), if `--stitches` names the place where the
+picture goes, whether that's `--out` or standard output (2), or if the design is too large for the
+format (2), which holds under 10 million stitches and jumps, less than 10 m from the origin. If either
+output can't be written, the exit code is 3 and any old stitch file is kept. Without `--out`, that
+includes a closed pipe. A file that's nearly full takes half a minute at the defaults, or up to three
+with long stitches on small dark cells.
 
 ## Locks
 With `--lock N`, the first N stitches of each line and its last N are tiny, so that the cut ends don't

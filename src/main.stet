@@ -79,6 +79,7 @@ table Clash     | message: LogLine {
   out_kind      | "--out would overwrite another kind of file"
   stitches_kind | "--stitches would overwrite another kind of file"
   same_file     | "--stitches names the same file as --out, and would overwrite it"
+  same_stream   | "--stitches names the place where standard output goes, so the picture needs --out"
 }
 
 type NothingToSew {}
@@ -103,6 +104,12 @@ fn are_one_file(out: Path, stitch_file: Path) -> Bool {
   io.is_within(a, b) and io.is_within(b, a)
 }
 
+// /dev/tty is a device of its own, which passes all that it gets to the terminal.
+fn is_standard_output(file: Path) -> Bool {
+  io.is_same_file(file, "/dev/stdout")
+    or (Terminal.is_terminal(:output) and io.is_same_file(file, "/dev/tty"))
+}
+
 fn write_picture(out: Path?, svg: Str) {
   check_out(out)
   io.save_or_print(out, add => add(svg)) catch problem { fail PictureError { problem } }
@@ -110,6 +117,7 @@ fn write_picture(out: Path?, svg: Str) {
 
 fn write_both(out: Path?, svg: Str, stitch_file: Path, contents: [u8]) {
   if out is some(file) and are_one_file(file, stitch_file) { fail Clash.same_file }
+  if out is none and is_standard_output(stitch_file) { fail Clash.same_stream }
   check_out(out)
   if is_other_kind(stitch_file, "LA:") { fail Clash.stitches_kind }
 

@@ -350,6 +350,15 @@ test "a run that's refused writes nothing" with scenarios {
   })
 }
 
+test "the stitch file can't go to a terminal that shows the picture" with scenarios {
+  with_tool(() => {
+    write_file("/dev/tty", "")
+    refused = run_command("kite --stitches /dev/tty", has_terminal: true)
+    expect refused.exit_code == 2 and read_file("/dev/tty") == ""
+    expect run_command("kite --stitches old.dst", has_terminal: true).exit_code == 0
+  })
+}
+
 test "if either output can't be reached, neither is written" with scenarios {
   broken = each("nowhere/file", "typo/file", ".", "long".repeat(100), "locked", "closed/file")
   with_tool(() => {
