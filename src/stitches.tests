@@ -98,3 +98,7 @@ test "a line that's too short for its locks is sewn once around in lock stitches
   expect uneven.size == 16 and uneven.count(length => 1.9 <= length <= 2.1) == 15
   expect uneven[8] < 1.9
 }
+
+test "a lock stitch keeps its length at a turn that has room for it" {
+  expect 2.4 <= locked_lengths("++++\n".repeat(4), 6.0, 10.0, 2)[1] <= 2.6
+}
