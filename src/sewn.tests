@@ -39,7 +39,7 @@ fn keeps_apart(runs: [List<Tenths>]) -> Bool {
   true
 }
 
-fn distance_to(at: Spot, from: Spot, to: Spot) -> F64 {
+pub fn distance_to(at: Spot, from: Spot, to: Spot) -> F64 {
   way = to - from
   (from + way * ((at - from).dot(way) / way.dot(way)).clamp(0.0, 1.0) - at).length()
 }
