@@ -51,6 +51,10 @@
 - A lock stitch is within 0.1 mm of its aim. It's shorter only where it has to be: to stay within
   1/16 of a cell of a turn, or where the two locks meet on a line that doesn't divide into such
   stitches. There it may also be up to 0.7 mm long, even if its aim is under 0.6 mm.
+- If a lock can't avoid a short stitch at a turn, its stitches are chosen one at a time from the line's
+  end inward, each as near to the aim as it can be.
+- Locks may overlook a hole to which under 0.01 mm of the line rounds at a stretch, and a stitch that
+  would stray over 0.06 of a cell.
 - Two locks also meet if what's left between them can't be sewn in ordinary stitches, as when it's
   under 0.5 mm. The line may then have a lock stitch more than was asked for.
 - A point halfway between two tenths of a millimeter is rounded away from the origin.

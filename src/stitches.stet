@@ -85,25 +85,43 @@ spec fn is_locked(run: Run, count: Int, longest: F64) -> Bool {
 }
 
 // A smooth line with evenly spaced stops, any of which may become a hole. Stop 0 is its start, and
-// so is stop `end`. `spacing` is in the grid's units.
-type Track { ruler: Ruler, hoop: Hoop, end: Int, spacing: F64 } where end > 0
+// so is stop `end`. `stride_length` is in the grid's units.
+type Track { ruler: Ruler, hoop: Hoop, end: Int, stride_length: F64 } where end > 0
 
-// How short and how long one kind of stitch may be.
-type Limits { min_steps: F64 = shortest_stitch, max_steps: F64 } where min_steps >= shortest_stitch
+// Strides are half a step long, so they offer nearly every hole that the line rounds to. Stops
+// offer every one that 0.01 mm of it does.
+const strides_per_step = 2.0
+const stops_per_stride = 5
+const stops_per_step = strides_per_step * F64(stops_per_stride)
 
-// Stops are half a step apart, so that nearly every hole that the line rounds to is on offer.
-const stops_per_step = 2.0
+// A search tries stops that are this far `apart`, and refuses a stitch that comes within `margin`
+// of straying too far. A thorough one passes every stitch that strays no more than 0.06 of a cell.
+table Search | apart: Int       | margin: F64 {
+  quick      | stops_per_stride | max_stray / 10.0
+  thorough   | 1                | max_stray / 26.0
+}
+
+// How short and how long one kind of stitch may be, and how hard to look for one.
+type Limits { min_steps: F64 = shortest_stitch, max_steps: F64, search: Search = :quick }
+  where min_steps >= shortest_stitch
 
 fn whole(value: F64) -> Int { value.to_int() else panic("a line's length is finite") }
 
 fn Track.new(curve: Curve, hoop: Hoop) -> Track {
   length = curve.length()
-  end = whole(length * hoop.steps_per_unit * stops_per_step) + 1
-  Track { ruler: Ruler(curve), hoop, end, spacing: length / F64(end) }
+  strides = whole(length * hoop.steps_per_unit * strides_per_step) + 1
+  Track {
+    ruler: Ruler(curve),
+    hoop,
+    end: strides * stops_per_stride,
+    stride_length: length / F64(strides),
+  }
 }
 
+fn Track.distance(self, stop: Int) -> F64 { F64(stop) / F64(stops_per_stride) * @stride_length }
+
 fn Track.hole(self, stop: Int) -> Hole {
-  @hoop.nearest_hole(@ruler.point_at(F64(stop % @end) * @spacing))
+  @hoop.nearest_hole(@ruler.point_at(@distance(stop % @end)))
 }
 
 fn distance_to_stitch(at: Position, from: Position, to: Position) -> F64 {
@@ -116,21 +134,22 @@ fn distance_to_stitch(at: Position, from: Position, to: Position) -> F64 {
 
 // Whether all of the line between two stops is near the stitch that joins their holes. The line
 // goes from one end of the stitch to the other, so all of the stitch is then near the line too.
-fn Track.stays_near(self, from: Int, to: Int) -> Bool {
+fn Track.stays_near(self, from: Int, to: Int, margin: F64) -> Bool {
   (first, last) = (@hoop.position(@hole(from)), @hoop.position(@hole(to)))
-  var distance = F64(from) * @spacing
-  while distance < F64(to) * @spacing {
+  var distance = @distance(from)
+  while distance < @distance(to) {
     // The line has to travel at least `slack` to stray too far, so that much needs no look.
     slack = max_stray - distance_to_stitch(@ruler.point_at(distance), first, last)
-    if slack < max_stray / 10.0 { return false }
+    if slack < margin { return false }
     distance += slack
   }
 
   true
 }
 
-fn Track.reaches(self, from: Int, to: Int, max_steps: F64) -> Bool {
-  F64(squared_steps(@hole(from), @hole(to))) <= max_steps * max_steps and @stays_near(from, to)
+fn Track.reaches(self, from: Int, to: Int, limits: Limits) -> Bool {
+  F64(squared_steps(@hole(from), @hole(to))) <= limits.max_steps * limits.max_steps
+    and @stays_near(min(from, to), max(from, to), limits.search.margin)
 }
 
 fn Track.can_stitch(self, from: Int, to: Int, limits: Limits) -> Bool {
@@ -138,16 +157,17 @@ fn Track.can_stitch(self, from: Int, to: Int, limits: Limits) -> Bool {
 
   prove limits.min_steps * limits.min_steps >= 24.5
   F64(squared_steps(@hole(from), @hole(to))) >= limits.min_steps * limits.min_steps
-    and @reaches(from, to, limits.max_steps)
+    and @reaches(from, to, limits)
 }
 
 // Returns a stop at the limit of a stitch's reach, and at most one full stitch along the line.
-fn Track.farthest(self, from: Int, last: Int, max_steps: F64) -> Int {
-  var near = from, far = min(from + whole(max_steps * stops_per_step), last)
-  if @reaches(from, far, max_steps) { return far }
-  while far - near > 1 {
-    middle = (near + far) / 2
-    if @reaches(from, middle, max_steps) { near = middle } else { far = middle }
+fn Track.farthest(self, from: Int, last: Int, limits: Limits) -> Int {
+  span = whole(limits.max_steps * strides_per_step) * stops_per_stride
+  var near = from, far = min(from + span, last)
+  if @reaches(from, far, limits) { return far }
+  while far - near > stops_per_stride {
+    middle = near + (far - near).ceil_div(stops_per_stride) / 2 * stops_per_stride
+    if @reaches(from, middle, limits) { near = middle } else { far = middle }
   }
 
   near
@@ -167,7 +187,7 @@ fn Track.stops(self, first: Int, last: Int, limits: Limits) -> List<Int>? {
   claim if result is some(stops) { @leads(stops, first, last, limits) }
 
   var stops: List<Int> = [first], dead_ends = Set<Int>()
-  var next = @farthest(first, last, limits.max_steps)
+  var next = @farthest(first, last, limits)
   loop {
     invariant stops.is_empty() or stops[0] == first
 
@@ -178,32 +198,108 @@ fn Track.stops(self, first: Int, last: Int, limits: Limits) -> List<Int>? {
       _ = stops.pop()
     } else if not dead_ends.has(next) and @can_stitch(from, next, limits) {
       stops.push(next)
-      next = @farthest(next, last, limits.max_steps)
+      next = @farthest(next, last, limits)
     } else {
-      next -= 1
+      next = max(next - stops_per_stride, from)
     }
   }
 }
 
-// Returns the two stops of the stitch that's nearest to `aim` steps long, of those that can be
-// sewn.
-fn Track.nearest_stitch(self, aim: F64, limits: Limits, choices: [(Int, Int)]) -> (Int, Int) {
-  claim choices.has(result) and is_allowed(@hole(result.0), @hole(result.1), limits.max_steps)
+// Returns a stop for each hole on the way to `last` that's the right distance from this one's, with
+// those nearest to `aim` steps away first.
+fn Track.choices(self, from: Int, last: Int, aim: F64, limits: Limits) -> List<Int> {
+  (start, apart) = (@hole(from), limits.search.apart)
+  var found = List<(Int, F64)>(), previous = start
 
-  var best: (Int, Int)? = none, least_miss = F64.infinity()
-  for (from, to) in choices {
-    miss = (F64(squared_steps(@hole(from), @hole(to))).sqrt() - aim).abs()
-    if miss < least_miss and @can_stitch(from, to, limits) {
-      best = (from, to)
-      least_miss = miss
-    }
+  // A stitch cuts across a turn, so it may cover more of the line than its own length.
+  var span =
+    min(whole(2.0 * limits.max_steps * stops_per_step).round_up(apart), (last - from).abs())
+  while span > 0 {
+    stop = from + span * (last - from).sign()
+    hole = @hole(stop)
+    steps = F64(squared_steps(start, hole)).sqrt()
+    outside = max(steps - limits.max_steps, limits.min_steps - steps)
+    if outside <= 0.0 and hole != previous { found.push((stop, (steps - aim).abs())) }
+    previous = hole
+
+    // Rounding two holes accounts for under 1.5 steps, and the line has to travel the rest.
+    span -= max(whole((outside - 1.5) * stops_per_step), 1).round_up(apart)
   }
 
-  best else panic("a line on a large enough cell can be locked")
+  found.sorted_by(((_, miss)) => miss).map(((stop, _)) => stop)
+}
+
+// Sews from `first` toward `last`, which may be behind it, until it arrives or has made `count`
+// stitches. Each is as near to `aim` steps long as the later ones allow. Returns none if no
+// stitches within the limits get that far.
+fn Track.aimed_stops(
+  self,
+  first: Int,
+  last: Int,
+  aim: F64,
+  limits: Limits,
+  count: Int? = none,
+) -> List<Int>? {
+  claim if result is some(stops) {
+    stops.size > 0
+      and @leads(stops, first, stops[stops.size - 1], limits)
+      and (stops.last() == last or stops.size - 1 == count)
+  }
+
+  var stops: List<Int> = [first], untried: List<List<Int>> = [@choices(first, last, aim, limits)]
+
+  // A stop that's a dead end may not be one with fewer stitches left to make.
+  var dead_ends = Set<(Int, Int?)>()
+  loop {
+    invariant stops.is_empty() or stops[0] == first
+
+    from = try stops.last()
+    made = stops.size - 1
+    if from == last or made == count { return stops }
+    if untried[made].is_empty() {
+      dead_ends.add((from, count.map(all => all - made)))
+      stops.truncate(made)
+      untried.truncate(made)
+      continue
+    }
+
+    next = untried[made].remove(0)
+    if not dead_ends.has((next, count.map(all => all - made - 1)))
+        and @can_stitch(from, next, limits) {
+      stops.push(next)
+      untried.push(@choices(next, last, aim, limits))
+    }
+  }
 }
 
 // The stops of a line's first stitches, and of as many last ones, in the order that they're sewn.
 type Locks { opening: List<Int>, closing: List<Int> }
+
+// Narrows a lock stitch's limits to those of an even one, which no turn has shortened.
+fn Limits.even(self, aim: F64) -> Limits {
+  Limits { ..self, min_steps: max(aim - lock_tolerance, shortest_stitch) }
+}
+
+// Returns the stops of one lock, from the line's end inward. Its stitches are all even if they can
+// be.
+fn Track.lock(
+  self,
+  first: Int,
+  last: Int,
+  count: LockCount,
+  aim: F64,
+  limits: Limits,
+) -> List<Int> {
+  claim result.size > 0 and @leads(result, first, result[result.size - 1], limits)
+
+  for search in Search.all {
+    even = Limits { ..limits.even(aim), search }
+    if @aimed_stops(first, last, aim, even, count) is some(stops) { return stops }
+  }
+
+  @aimed_stops(first, last, aim, limits, count)
+    else panic("a line on a large enough cell can be locked")
+}
 
 // Works inward from both ends, until each has `count` stitches or they would pass each other.
 fn Track.locks(self, count: LockCount, aim: F64, limits: Limits) -> Locks {
@@ -211,21 +307,10 @@ fn Track.locks(self, count: LockCount, aim: F64, limits: Limits) -> Locks {
   claim @leads(result.opening, 0, result.opening[result.opening.size - 1], limits)
   claim @leads(result.closing, result.closing[0], @end, limits)
 
-  // A stitch cuts across a turn, so it may cover more of the line than its own length.
-  span = whole(2.0 * aim * stops_per_step)
-  var opening: List<Int> = [0], closing: List<Int> = [@end]
-  for done in 0..count {
-    (first, last) = (opening[done], closing[0])
-    leaving = List.filled_by(span, i => (first, min(first + span - i, @end)))
-    arriving = List.filled_by(span, i => (max(last - span + i, 0), last))
-    (_, ahead) = @nearest_stitch(aim, limits, leaving)
-    (behind, _) = @nearest_stitch(aim, limits, arriving)
-    if ahead > behind { break }
-    opening.push(ahead)
-    closing.insert(0, behind)
-  }
-
-  Locks { opening, closing }
+  (ahead, behind) = (@lock(0, @end, count, aim, limits), @lock(@end, 0, count, aim, limits))
+  var size = 1
+  while size < min(ahead.size, behind.size) and ahead[size] <= behind[size] { size += 1 }
+  Locks { opening: ahead[..size], closing: behind[..size].reversed() }
 }
 
 // Keeps the outer `kept` stitches of each lock, and sews the rest of the line between them.
@@ -248,7 +333,7 @@ fn Track.locked_stops(self, count: LockCount, ordinary: Limits) -> List<Int>? {
   }
 
   aim = max(ordinary.max_steps / 4.0, shortest_stitch)
-  locking = Limits { max_steps: aim + lock_tolerance }
+  locking = Limits { max_steps: aim + lock_tolerance, search: :thorough }
   spec most = longest_lock(ordinary.max_steps)
   prove locking.max_steps * locking.max_steps <= most * most
   prove most * most <= ordinary.max_steps * ordinary.max_steps
@@ -259,8 +344,12 @@ fn Track.locked_stops(self, count: LockCount, ordinary: Limits) -> List<Int>? {
   // The line has no room for ordinary stitches, so lock stitches go all the way around. The locks
   // are unpicked until the gap divides into stitches near the aim. Some lines don't, and need a
   // wider range. That adds shorter stitches, and longer ones if the aim is near the shortest.
-  near = Limits { ..locking, min_steps: max(aim - lock_tolerance, shortest_stitch) }
-  wide = Limits { max_steps: max(locking.max_steps, shortest_stitch + 2.0 * lock_tolerance) }
+  near = locking.even(aim)
+  wide = Limits {
+    ..locking,
+    max_steps: max(locking.max_steps, shortest_stitch + 2.0 * lock_tolerance),
+  }
+
   prove wide.max_steps * wide.max_steps <= most * most
   for limits in [near, wide] {
     prove limits.max_steps * limits.max_steps <= most * most
