@@ -254,6 +254,19 @@ test "a locked circle has no more ordinary stitches than it needs" with scenario
   })
 }
 
+test "a circle whose locks meet has as many stitches as divide it evenly" with scenarios {
+  (options, count) = each(
+    ("--stitch-length 10 --lock 3", 6),
+    ("-c 15 --stitch-length 10 --lock 8", 9),
+    ("-c 6.35 --stitch-length 6 --lock 7", 6),
+  )
+  with_tool(() => {
+    ran = run_command("- -o old.svg --stitches old.dst {options}", input: "++\n++\n")
+    expect ran.exit_code == 0 and ran.stdout == ""
+    expect ran.stderr.contains(", {count} stitches, hoop ")
+  })
+}
+
 const examples: [(Str, [u8])] = embed "../examples/"
 
 test "at the defaults, the examples average over 2 mm a stitch" with scenarios {

@@ -92,11 +92,14 @@ test "a line that's too short for its locks is sewn once around in lock stitches
   expect 7.5 < tiny.sum() < 8.2 and tiny.all(length => 0.525 <= length <= 0.725)
   even = locked_lengths("++\n++", 20.0, 7.0, 10)
   expect 31.0 < even.sum() < 31.5 and even.all(length => 1.65 <= length <= 1.85)
+}
 
-  // With rounded holes, 15 stitches of 1.9 to 2.1 mm can't get around it, and 16 go too far.
-  uneven = locked_lengths("++\n++", 20.0, 8.0, 10)
-  expect uneven.size == 16 and uneven.count(length => 1.9 <= length <= 2.1) == 15
-  expect uneven[8] < 1.9
+test "a short line that divides into even lock stitches is sewn in them" {
+  six = locked_lengths("++\n++", 10.0, 10.0, 3)
+  expect six.size == 6 and six.all(length => 2.4 <= length <= 2.6)
+  sixteen = locked_lengths("++\n++", 20.0, 8.0, each(8, 10))
+  expect sixteen.size == 16 and sixteen.all(length => 1.9 <= length <= 2.1)
+  expect locked_lengths("++\n++", 6.0, 2.0, 9).all(length => 0.5 <= length <= 0.6)
 }
 
 test "a lock stitch keeps its length at a turn that has room for it" {
