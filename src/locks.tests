@@ -63,11 +63,18 @@ fn Course.has_even_lock(self, count: Int) -> Bool {
   not places.is_empty()
 }
 
+fn Course.divides_evenly(self) -> Bool {
+  var places: List<Int> = [0]
+  while not places.is_empty() and not places.has(@places.size - 1) { places = @beyond(places) }
+  not places.is_empty()
+}
+
 // Judges the lock that `holes` begin with.
 fn Course.check(self, holes: [Point], count: Int) {
   misses = List.filled_by(holes.size - 1, i => ((holes[i + 1] - holes[i]).length() - @aim).abs())
   lock = misses.first_items(count)
   if lock.all(miss => miss <= 1.0) { return }
+  expect not @divides_evenly()
 
   // Unless the locks meet, only a turn excuses a short stitch, and it's as long as the turn allows.
   if misses.size <= 2 * count + 1 { return }
@@ -104,4 +111,12 @@ test "a lock stitch is shortened at a turn only if it has to be" {
   text = inspect.random_mask(Side { cells: 3 + rng.below(2) }, Side { cells: 3 }, u32(seed))
   (cell_size, longest) = (5.0 + 7.0 * rng.float(), 4.0 + 8.0 * rng.float())
   check_even(text, Style.all[seed % Style.all.size], cell_size, longest, 1 + rng.below(10))
+}
+
+test "a short line's locks are uneven only if it doesn't divide evenly" {
+  set_time_limit(120s)
+  text = each("++\n++", "++\n+++", "+++\n+++", "##\n##")
+  var rng = random.new(each(0..1000))
+  (cell_size, longest) = (5.0 + 20.0 * rng.float().powi(2), 1.0 + 11.0 * rng.float())
+  check_even(text, :spirals, cell_size, longest, 1 + rng.below(10))
 }
