@@ -272,52 +272,51 @@ fn Track.aimed_stops(
   }
 }
 
-// The stops of a line's first stitches, and of as many last ones, in the order that they're sewn.
-type Locks { opening: List<Int>, closing: List<Int> }
-
-// Narrows a lock stitch's limits to those of an even one, which no turn has shortened.
-fn Limits.even(self, aim: F64) -> Limits {
-  Limits { ..self, min_steps: max(aim - lock_tolerance, shortest_stitch) }
-}
-
-// Returns the stops of one lock, from the line's end inward. Its stitches are all even if they can
-// be.
-fn Track.lock(
-  self,
-  first: Int,
-  last: Int,
-  count: LockCount,
-  aim: F64,
-  limits: Limits,
-) -> List<Int> {
-  claim result.size > 0 and @leads(result, first, result[result.size - 1], limits)
-
+// The same, with only even stitches, which are those within 0.1 mm of the aim.
+fn Track.even_stops(self, first: Int, last: Int, aim: F64, count: Int? = none) -> List<Int>? {
   for search in Search.all {
-    even = Limits { ..limits.even(aim), search }
+    min_steps = max(aim - lock_tolerance, shortest_stitch)
+    even = Limits { min_steps, max_steps: aim + lock_tolerance, search }
     if @aimed_stops(first, last, aim, even, count) is some(stops) { return stops }
   }
 
-  @aimed_stops(first, last, aim, limits, count)
+  none
+}
+
+// The stops of a line's first stitches, and of as many last ones, in the order that they're sewn.
+type Locks { opening: List<Int>, closing: List<Int> }
+
+fn lock_limits(aim: F64) -> Limits {
+  Limits { max_steps: aim + lock_tolerance, search: :thorough }
+}
+
+// Returns the stops of one lock, from the line's end inward. It's even if it can be.
+fn Track.lock(self, first: Int, last: Int, count: LockCount, aim: F64) -> List<Int> {
+  claim result.size > 0 and @leads(result, first, result[result.size - 1], lock_limits(aim))
+
+  @even_stops(first, last, aim, count)
+    else @aimed_stops(first, last, aim, lock_limits(aim), count)
     else panic("a line on a large enough cell can be locked")
 }
 
 // Works inward from both ends, until each has `count` stitches or they would pass each other.
-fn Track.locks(self, count: LockCount, aim: F64, limits: Limits) -> Locks {
+fn Track.locks(self, count: LockCount, aim: F64) -> Locks {
   claim result.opening.size == result.closing.size > 0
-  claim @leads(result.opening, 0, result.opening[result.opening.size - 1], limits)
-  claim @leads(result.closing, result.closing[0], @end, limits)
+  claim @leads(result.opening, 0, result.opening[result.opening.size - 1], lock_limits(aim))
+  claim @leads(result.closing, result.closing[0], @end, lock_limits(aim))
 
-  (ahead, behind) = (@lock(0, @end, count, aim, limits), @lock(@end, 0, count, aim, limits))
+  (ahead, behind) = (@lock(0, @end, count, aim), @lock(@end, 0, count, aim))
   var size = 1
   while size < min(ahead.size, behind.size) and ahead[size] <= behind[size] { size += 1 }
   Locks { opening: ahead[..size], closing: behind[..size].reversed() }
 }
 
-// Keeps the outer `kept` stitches of each lock, and sews the rest of the line between them.
-fn Track.join(self, locks: Locks, kept: Int, limits: Limits) -> List<Int>? {
-  closing = locks.closing.last_items(kept + 1)
-  between = try @stops(locks.opening[kept], closing[0], limits)
-  locks.opening[..kept] + between + closing[1..]
+// Keeps the outer `kept` stitches of each lock, and has `fill` sew the rest of the line between
+// them.
+fn Locks.join(self, kept: Int, fill: fn(Int, Int) -> List<Int>?) -> List<Int>? {
+  closing = @closing.last_items(kept + 1)
+  between = try fill(@opening[kept], closing[0])
+  @opening[..kept] + between + closing[1..]
 }
 
 fn Track.locked_stops(self, count: LockCount, ordinary: Limits) -> List<Int>? {
@@ -333,28 +332,35 @@ fn Track.locked_stops(self, count: LockCount, ordinary: Limits) -> List<Int>? {
   }
 
   aim = max(ordinary.max_steps / 4.0, shortest_stitch)
-  locking = Limits { max_steps: aim + lock_tolerance, search: :thorough }
+  locking = lock_limits(aim)
   spec most = longest_lock(ordinary.max_steps)
   prove locking.max_steps * locking.max_steps <= most * most
   prove most * most <= ordinary.max_steps * ordinary.max_steps
 
-  locks = @locks(count, aim, locking)
-  if locks.opening.size > count and @join(locks, count, ordinary) is some(stops) { return stops }
+  locks = @locks(count, aim)
+  if locks.opening.size > count {
+    if locks.join(count, (from, to) => @stops(from, to, ordinary)) is some(stops) { return stops }
+  }
 
-  // The line has no room for ordinary stitches, so lock stitches go all the way around. The locks
-  // are unpicked until the gap divides into stitches near the aim. Some lines don't, and need a
-  // wider range. That adds shorter stitches, and longer ones if the aim is near the shortest.
-  near = locking.even(aim)
+  // The line has no room for ordinary stitches, so lock stitches go all the way around.
+  if @even_stops(0, @end, aim) is some(stops) { return stops }
+
+  // They can't all be even. If a turn is to blame, the locks may unpick to a gap that divides
+  // evenly.
+  for kept in reverse 1..locks.opening.size {
+    if locks.join(kept, (from, to) => @even_stops(from, to, aim)) is some(stops) { return stops }
+  }
+
+  // Otherwise the gap needs shorter stitches, or longer ones if the aim is near the shortest.
   wide = Limits {
     ..locking,
     max_steps: max(locking.max_steps, shortest_stitch + 2.0 * lock_tolerance),
   }
 
   prove wide.max_steps * wide.max_steps <= most * most
-  for limits in [near, wide] {
-    prove limits.max_steps * limits.max_steps <= most * most
-    for kept in reverse 0..locks.opening.size {
-      if @join(locks, kept, limits) is some(stops) { return stops }
+  for kept in reverse 0..locks.opening.size {
+    if locks.join(kept, (from, to) => @aimed_stops(from, to, aim, wide)) is some(stops) {
+      return stops
     }
   }
 
