@@ -52,7 +52,7 @@
   1/16 of a cell of a turn, or where the two locks meet on a line that doesn't divide into such
   stitches. There it may also be up to 0.7 mm long, even if its aim is under 0.6 mm.
 - If a lock can't avoid a short stitch at a turn, its stitches are chosen one at a time from the line's
-  end inward, each as near to the aim as it can be.
+  end inward, and a short one is as long as the turn allows.
 - Locks may overlook a hole to which under 0.01 mm of the line rounds at a stretch, and a stitch that
   would stray over 0.06 of a cell.
 - Two locks also meet if what's left between them can't be sewn in ordinary stitches, as when it's

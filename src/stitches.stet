@@ -205,6 +205,13 @@ fn Track.stops(self, first: Int, last: Int, limits: Limits) -> List<Int>? {
   }
 }
 
+// How many steps too far the line is from a stitch, at this stop.
+fn Track.excess_stray(self, from: Hole, to: Hole, stop: Int) -> F64 {
+  at = @ruler.point_at(@distance(stop))
+  stray = distance_to_stitch(at, @hoop.position(from), @hoop.position(to))
+  (stray - max_stray) * @hoop.steps_per_unit
+}
+
 // Returns a stop for each hole on the way to `last` that's the right distance from this one's, with
 // those nearest to `aim` steps away first.
 fn Track.choices(self, from: Int, last: Int, aim: F64, limits: Limits) -> List<Int> {
@@ -218,9 +225,14 @@ fn Track.choices(self, from: Int, last: Int, aim: F64, limits: Limits) -> List<I
     stop = from + span * (last - from).sign()
     hole = @hole(stop)
     steps = F64(squared_steps(start, hole)).sqrt()
-    outside = max(steps - limits.max_steps, limits.min_steps - steps)
-    if outside <= 0.0 and hole != previous { found.push((stop, (steps - aim).abs())) }
-    previous = hole
+    var outside = max(steps - limits.max_steps, limits.min_steps - steps)
+    if hole != previous {
+      // The stitch's end and the line's middle both move, so a stray shrinks up to 1.5 times as
+      // fast.
+      outside = max(outside, @excess_stray(start, hole, (from + stop) / 2) / 1.5)
+      if outside <= 0.0 { found.push((stop, (steps - aim).abs())) }
+      previous = hole
+    }
 
     // Rounding two holes accounts for under 1.5 steps, and the line has to travel the rest.
     span -= max(whole((outside - 1.5) * stops_per_step), 1).round_up(apart)
@@ -290,13 +302,24 @@ fn lock_limits(aim: F64) -> Limits {
   Limits { max_steps: aim + lock_tolerance, search: :thorough }
 }
 
-// Returns the stops of one lock, from the line's end inward. It's even if it can be.
+// Returns the stops of one lock, from the line's end inward. It's even if it can be, and has
+// under `count` stitches if the line runs out.
 fn Track.lock(self, first: Int, last: Int, count: LockCount, aim: F64) -> List<Int> {
   claim result.size > 0 and @leads(result, first, result[result.size - 1], lock_limits(aim))
 
-  @even_stops(first, last, aim, count)
-    else @aimed_stops(first, last, aim, lock_limits(aim), count)
-    else panic("a line on a large enough cell can be locked")
+  if @even_stops(first, last, aim, count) is some(even) { return even }
+
+  // Few stitches have to be shortened, and there are many more holes to try for one that does.
+  var stops: List<Int> = [first]
+  for done in 0..count {
+    if stops[done] == last { break }
+    stitch = @even_stops(stops[done], last, aim, count: 1)
+      else @aimed_stops(stops[done], last, aim, lock_limits(aim), count: 1)
+      else break
+    stops.push(stitch[1])
+  }
+
+  stops
 }
 
 // Works inward from both ends, until each has `count` stitches or they would pass each other.
