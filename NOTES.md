@@ -1,11 +1,7 @@
 # Notes
 
 ## Open questions about the spec
-- A quarter of a stitch length under 2 mm is less than the 0.5 mm of rule 8. Should `--lock` be an
-  exception? For now rule 8 wins, and those lock stitches aim for 0.5 mm.
-- What should a line get if it's too short for both of its locks? For now it's sewn once around,
-  wholly in lock stitches of the usual length, so it may have fewer than were asked for. They could
-  instead be made shorter, so that more would fit.
+None.
 
 ## Rules that must always hold
 1. I never cut the thread inside a region: each one gets exactly one line, which ends where it began.

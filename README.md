@@ -68,13 +68,19 @@ work loose. They go forward along the line, and are drawn, counted and measured 
 Each is within 0.1 mm of a quarter of the stitch length, which is 0.525 to 0.725 mm by default, except
 that:
 - None is under 0.5 mm. With a stitch length under 2 mm, they aim for 0.5 mm.
-- A long one is shortened at a tight turn, like any other stitch.
+- A long one is shortened at a tight turn, if the lock can't otherwise stay near the line.
 - A line that's too short for both locks is sewn once around, wholly in lock stitches, so it may have
   fewer than you asked for. If it doesn't divide evenly, those where the locks meet are shorter, or
   up to 0.7 mm long.
 
 Locks add little time unless there are very many lines. With `--lock 10`, 110,000 small circles take
-13 seconds at the defaults, or three and a half minutes with 12 mm stitches that don't divide them.
+10 seconds at the defaults, or over four minutes with 12 mm stitches that don't divide them.
+
+## Limits
+- Some viewers refuse a picture without stitches that's over about 10 MB.
+- Nothing guards a file from the shell's `>` or `>>`, or one that's saved during the run.
+- Dark spreads half a cell, so a stipple can come out solid.
+- A light part three cells wide gets no spirals.
 
 ## How it works
 `loops` puts a large loop on each crossing of the grid that has room, or four small ones next to a
@@ -101,7 +107,7 @@ Proved of the stitches:
 - No stitch is under 0.5 mm or over your stitch length.
 - With `--lock N`, every run has stitches, and none of its first N or last N is over a quarter of your
   stitch length plus 0.1 mm, or 0.7 mm if that's more. A short run may have fewer than N in all. The
-  other limits under "Locks" are only tested, and a short line can miss them (see REVIEWS.md).
+  other limits under "Locks" are only tested.
 - Runs are turned into machine moves that put the needle in exactly their holes, in order, with three
   or more jumps before each run and none inside one. That the saved file and the picture both hold
   those runs is only tested, and so is the file's header.
@@ -143,8 +149,13 @@ real machine has tried one.
 
 The same checks are run with locks, on every 3 by 3 mask, random masks, and lone loops whose locks
 overlap, just meet or leave room. Other tests check that no holes are wasted between the locks, and
-that one run without `--lock` gives the same bytes as it did before there were locks.
+that one run without `--lock` gives the same bytes as it did before there were locks. On 5,000
+small masks, a slow search of every possible stitch checks that no lock is needlessly uneven.
+
+On random masks, lines are cut into small pieces, which have to join up into the picture that has them
+whole. Stitched quilts of up to 300 by 300 cells are opened in librsvg, if it's installed.
 
 Random masks are also painted, alone and side by side, to check that each line, dot and red mark can
 be seen. Other tests run the command, and tell each style by its look on two square masks. They also
-check that neither output replaces a mask, and that a failed save leaves the old file.
+check that neither output replaces a file of another kind or goes where the other does, and that a
+failed save leaves the old file.
