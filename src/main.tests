@@ -36,6 +36,22 @@ test "prints the picture or saves it, and sums it up on standard error" with sce
   })
 }
 
+test "the summary gives the lines, their length and any unfilled cells" with scenarios {
+  with_tool(() => {
+    for (input, options, summary) in [
+      ("\u{feff}++\r\n++##\r\n", "", "1 line, total length 15.7 mm, 2 cells unfilled\n"),
+      ("++\n++\n  ++\n  ++\n", "-c 1000", "2 lines, total length 3.142 m\n"),
+      ("+#+\n", "", "0 lines, total length 0.0 mm, 3 cells unfilled\n"),
+    ] {
+      write_file("mine", input)
+      for source in ["mine", "-"] {
+        expect run_command("{source} {options} -o m.svg", input)
+          == CommandResult { stderr: summary }
+      }
+    }
+  })
+}
+
 test "a seed repeats its design, and another seed changes it" with scenarios {
   with_tool(() => {
     expect run_command("square --seed 5") == run_command("square --seed 5")
@@ -323,10 +339,17 @@ test "a run replaces what an earlier one saved, but not with the other output" w
 
 test "a run that's refused writes nothing" with scenarios {
   with_tool(() => {
+    write_file("tab", "++\n++\t\n")
+    write_file("blank", ". .\n..\n")
     write_file("thin", "+#+\n")
     write_file("wide", "++++\n++++\n")
     write_file("dense", "{"#".repeat(100)}\n".repeat(100))
     for (command, exit_code, message) in [
+      ("tab -o new", 1, "line 2, column 3"),
+      ("blank -o new", 1, "the mask has no # (dark) or + (light) cells"),
+      ("kite -o nowhere/m.svg --stitches new", 3, "couldn't write the picture"),
+      ("kite --stitches nowhere/m.dst", 3, "couldn't write the stitch file"),
+      ("kite --stitch-length 3 --lock 4", 2, "--stitch-length and --lock need --stitches"),
       ("kite --stitch-length 3", 2, "--stitch-length"),
       ("kite -o old.svg --stitch-length 2.5", 2, "--stitch-length"),
       ("kite --stitches new --stitch-length 0.99", 2, "--stitch-length"),
