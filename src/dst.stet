@@ -2,7 +2,7 @@
 part proofs/replay
 
 import ./hoop { Hole }
-import ./stitches { Reach, Run }
+import ./runs { Reach, Run, reach_of }
 
 // The header has seven digits for the count of records, and five for a distance.
 pub const max_records = 9_999_999
@@ -151,7 +151,7 @@ pub fn encode(runs: [Run]) -> List<u8> {
 
   records = records_of(runs) + [end_record]
   last = runs[runs.size - 1].holes.last() else panic("a run has holes")
-  var file = header(records.size, stitches.reach_of(runs), last).into_bytes()
+  var file = header(records.size, reach_of(runs), last).into_bytes()
   for item in records { file.extend(item) }
   file
 }

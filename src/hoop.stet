@@ -9,6 +9,10 @@ pub const steps_per_mm = 10.0
 // A place where the needle goes through the cloth.
 pub data Hole { x: Int, y: Int }
 
+pub fn squared_steps(from: Hole, to: Hole) -> Int {
+  (to.x - from.x) * (to.x - from.x) + (to.y - from.y) * (to.y - from.y)
+}
+
 // Where the grid lies under the machine. The origin is in the grid's units.
 pub data Hoop { origin: Position, steps_per_unit: F64 }
 

@@ -8,7 +8,8 @@ import ./dst
 import ./hoop { Hoop }
 import ./mask { Mask }
 import ./picture { CellSize }
-import ./stitches { LockCount, Sewing, StitchLength, min_cell_size }
+import ./runs { Sewing }
+import ./stitches { LockCount, StitchLength, min_cell_size }
 import ./styles { Style }
 
 const default_stitch_length = 2.5

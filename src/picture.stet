@@ -5,7 +5,7 @@ import ./design { Design }
 import ./grid { cell_units }
 import ./hoop { Hoop, steps_per_mm }
 import ./mask { Cell, Mask, Pinch }
-import ./stitches { Run, Sewing }
+import ./runs { Run, Sewing, reach_of }
 
 // The side of a cell, in millimeters.
 pub type CellSize = F64 where 0.1 <= it <= 10_000.0, "must be from 0.1 to 10000 millimeters"
@@ -48,7 +48,7 @@ fn line_lengths(design: Design, sewing: Sewing?) -> List<F64> {
 
 // The smallest rectangle that's centered on the origin and holds every hole.
 fn hoop_text(runs: [Run]) -> Text {
-  reach = stitches.reach_of(runs)
+  reach = reach_of(runs)
   width = F64(2 * max(reach.left, reach.right)) / steps_per_mm
   height = F64(2 * max(reach.up, reach.down)) / steps_per_mm
   "{width.to_fixed(1)} by {height.to_fixed(1)} mm"

@@ -9,6 +9,7 @@ import ./paint
 import ./sewn
 import ./splices
 import ./readback { Arc, attribute, between, circles_in, elements, paths_in, spot }
+import ./stitches
 import ./styles { Style }
 
 fn drawn(text: Str, style: Style = :wander, seed: Int = 1, cell_size: CellSize = 10.0) -> Text {

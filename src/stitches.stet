@@ -1,7 +1,8 @@
 // Picks the needle holes along each smooth line.
 import ./curves { Curve, Position, Ruler }
 import ./grid { cell_units }
-import ./hoop { Hole, Hoop, steps_per_mm }
+import ./hoop { Hole, Hoop, squared_steps, steps_per_mm }
+import ./runs { Run, Sewing }
 
 // The longest stitch, in millimeters.
 pub type StitchLength = F64 where 1.0 <= it <= 12.0, "must be from 1 to 12 millimeters"
@@ -22,43 +23,6 @@ const lock_tolerance = 1.0
 // Passes are more than twice this far apart, and each usable cell is entered more deeply than this.
 // That's why the stitches keep the line's promises.
 const max_stray = F64(cell_units) / 16.0
-
-// The holes of one line, in the order that they're sewn. The last is the first again.
-pub data Run { holes: List<Hole> }
-
-pub fn Run.stitch_count(self) -> Int { @holes.size - 1 }
-
-fn squared_steps(from: Hole, to: Hole) -> Int {
-  (to.x - from.x) * (to.x - from.x) + (to.y - from.y) * (to.y - from.y)
-}
-
-// In the grid's units.
-pub fn Run.length(self, hoop: Hoop) -> F64 {
-  var steps = 0.0
-  for i in 1..@holes.size { steps += F64(squared_steps(@holes[i - 1], @holes[i])).sqrt() }
-  steps / hoop.steps_per_unit
-}
-
-pub data Sewing { hoop: Hoop, runs: List<Run> }
-
-// How many steps the holes reach from the origin, on each side.
-pub data Reach { right: Int = 0, left: Int = 0, up: Int = 0, down: Int = 0 }
-
-pub fn reach_of(runs: [Run]) -> Reach {
-  var reach = Reach {}
-  for run in runs {
-    for hole in run.holes {
-      reach = Reach {
-        right: max(reach.right, hole.x),
-        left: max(reach.left, -hole.x),
-        up: max(reach.up, hole.y),
-        down: max(reach.down, -hole.y),
-      }
-    }
-  }
-
-  reach
-}
 
 // Whether a stitch is from 0.5 mm to `max_steps` long.
 spec fn is_allowed(from: Hole, to: Hole, max_steps: F64) -> Bool {
