@@ -1,8 +1,11 @@
 // Picks the needle holes along each smooth line.
-import ./curves { Curve, Position, Ruler }
-import ./grid { cell_units }
-import ./hoop { Hole, Hoop, squared_steps, steps_per_mm }
+import ./curves { Curve }
+import ./hoop { Hoop, squared_steps, steps_per_mm }
 import ./runs { Run, Sewing }
+import ./tracks {
+  Effort, Limits, Track, is_allowed, shortest_stitch, stops_per_step, stops_per_stride,
+  strides_per_step, whole,
+}
 
 // The longest stitch, in millimeters.
 pub type StitchLength = F64 where 1.0 <= it <= 12.0, "must be from 1 to 12 millimeters"
@@ -13,22 +16,8 @@ pub type LockCount = Int where 1 <= it <= 10, "must be a whole number from 1 to 
 // In millimeters. With a smaller cell, the shortest stitch may not get around a dark turn.
 pub const min_cell_size = 5.0
 
-// A stitch of fewer steps breaks the thread.
-const shortest_stitch = 5.0
-
 // How many steps a lock stitch may be from its aim. Rounding the holes takes most of this.
 const lock_tolerance = 1.0
-
-// How far a stitch and its piece of the smooth line may be from each other, in the grid's units.
-// Passes are more than twice this far apart, and each usable cell is entered more deeply than this.
-// That's why the stitches keep the line's promises.
-const max_stray = F64(cell_units) / 16.0
-
-// Whether a stitch is from 0.5 mm to `max_steps` long.
-spec fn is_allowed(from: Hole, to: Hole, max_steps: F64) -> Bool {
-  (dx, dy) = (to.x - from.x, to.y - from.y)
-  25 <= dx * dx + dy * dy <= Int.max_value() and F64(dx * dx + dy * dy) <= max_steps * max_steps
-}
 
 spec fn is_sound(run: Run, longest: F64) -> Bool {
   run.holes.size > 0
@@ -48,110 +37,27 @@ spec fn is_locked(run: Run, count: Int, longest: F64) -> Bool {
   }
 }
 
-// A smooth line with evenly spaced stops, any of which may become a hole. Stop 0 is its start, and
-// so is stop `end`. `stride_length` is in the grid's units.
-type Track { ruler: Ruler, hoop: Hoop, end: Int, stride_length: F64 } where end > 0
-
-// Strides are half a step long, so they offer nearly every hole that the line rounds to. Stops
-// offer every one that 0.01 mm of it does.
-const strides_per_step = 2.0
-const stops_per_stride = 5
-const stops_per_step = strides_per_step * F64(stops_per_stride)
-
-// A search tries stops that are this far `apart`, and refuses a stitch that comes within `margin`
-// of straying too far. A thorough one passes every stitch that strays no more than 0.06 of a cell.
-table Search | apart: Int       | margin: F64 {
-  quick      | stops_per_stride | max_stray / 10.0
-  thorough   | 1                | max_stray / 26.0
-}
-
-// How short and how long one kind of stitch may be, and how hard to look for one.
-type Limits { min_steps: F64 = shortest_stitch, max_steps: F64, search: Search = :quick }
-  where min_steps >= shortest_stitch
-
-fn whole(value: F64) -> Int { value.to_int() else panic("a line's length is finite") }
-
-fn Track.new(curve: Curve, hoop: Hoop) -> Track {
-  length = curve.length()
-  strides = whole(length * hoop.steps_per_unit * strides_per_step) + 1
-  Track {
-    ruler: Ruler(curve),
-    hoop,
-    end: strides * stops_per_stride,
-    stride_length: length / F64(strides),
-  }
-}
-
-fn Track.distance(self, stop: Int) -> F64 { F64(stop) / F64(stops_per_stride) * @stride_length }
-
-fn Track.hole(self, stop: Int) -> Hole {
-  @hoop.nearest_hole(@ruler.point_at(@distance(stop % @end)))
-}
-
-fn distance_to_stitch(at: Position, from: Position, to: Position) -> F64 {
-  way = to - from
-  along = (at - from).dot(way)
-  if along <= 0.0 { return (at - from).length() }
-  if along >= way.length_squared() { return (at - to).length() }
-  way.cross(at - from).abs() / way.length()
-}
-
-// Whether all of the line between two stops is near the stitch that joins their holes. The line
-// goes from one end of the stitch to the other, so all of the stitch is then near the line too.
-fn Track.stays_near(self, from: Int, to: Int, margin: F64) -> Bool {
-  (first, last) = (@hoop.position(@hole(from)), @hoop.position(@hole(to)))
-  var distance = @distance(from)
-  while distance < @distance(to) {
-    // The line has to travel at least `slack` to stray too far, so that much needs no look.
-    slack = max_stray - distance_to_stitch(@ruler.point_at(distance), first, last)
-    if slack < margin { return false }
-    distance += slack
-  }
-
-  true
-}
-
-fn Track.reaches(self, from: Int, to: Int, limits: Limits) -> Bool {
-  F64(squared_steps(@hole(from), @hole(to))) <= limits.max_steps * limits.max_steps
-    and @stays_near(min(from, to), max(from, to), limits.search.margin)
-}
-
-fn Track.can_stitch(self, from: Int, to: Int, limits: Limits) -> Bool {
-  claim if result { is_allowed(@hole(from), @hole(to), limits.max_steps) }
-
-  prove limits.min_steps * limits.min_steps >= 24.5
-  F64(squared_steps(@hole(from), @hole(to))) >= limits.min_steps * limits.min_steps
-    and @reaches(from, to, limits)
-}
-
 // Returns a stop at the limit of a stitch's reach, and at most one full stitch along the line.
-fn Track.farthest(self, from: Int, last: Int, limits: Limits) -> Int {
+fn farthest(track: Track, from: Int, last: Int, limits: Limits) -> Int {
   span = whole(limits.max_steps * strides_per_step) * stops_per_stride
   var near = from, far = min(from + span, last)
-  if @reaches(from, far, limits) { return far }
+  if track.reaches(from, far, limits) { return far }
   while far - near > stops_per_stride {
     middle = near + (far - near).ceil_div(stops_per_stride) / 2 * stops_per_stride
-    if @reaches(from, middle, limits) { near = middle } else { far = middle }
+    if track.reaches(from, middle, limits) { near = middle } else { far = middle }
   }
 
   near
 }
 
-// Whether the stops go from `first` to `last` with no stitch too long or too short.
-spec fn Track.leads(self, stops: [Int], first: Int, last: Int, limits: Limits) -> Bool {
-  stops.first() == first and stops.last() == last and every i in 1..stops.size {
-    is_allowed(@hole(stops[i - 1]), @hole(stops[i]), limits.max_steps)
-  }
-}
-
 // Makes each stitch as long as it can. That may leave too short a last one, so at a stop from which
 // no stitch leads on, this unpicks the stitch before and tries a shorter one. Returns none if no
 // stitches lead from `first` to `last`.
-fn Track.stops(self, first: Int, last: Int, limits: Limits) -> List<Int>? {
-  claim if result is some(stops) { @leads(stops, first, last, limits) }
+fn greedy_stops(track: Track, first: Int, last: Int, limits: Limits) -> List<Int>? {
+  claim if result is some(stops) { track.leads(stops, first, last, limits) }
 
   var stops: List<Int> = [first], dead_ends = Set<Int>()
-  var next = @farthest(first, last, limits)
+  var next = farthest(track, first, last, limits)
   loop {
     invariant stops.is_empty() or stops[0] == first
 
@@ -160,26 +66,19 @@ fn Track.stops(self, first: Int, last: Int, limits: Limits) -> List<Int>? {
     if next == from {
       dead_ends.add(from)
       _ = stops.pop()
-    } else if not dead_ends.has(next) and @can_stitch(from, next, limits) {
+    } else if not dead_ends.has(next) and track.can_stitch(from, next, limits) {
       stops.push(next)
-      next = @farthest(next, last, limits)
+      next = farthest(track, next, last, limits)
     } else {
       next = max(next - stops_per_stride, from)
     }
   }
 }
 
-// How many steps too far the line is from a stitch, at this stop.
-fn Track.excess_stray(self, from: Hole, to: Hole, stop: Int) -> F64 {
-  at = @ruler.point_at(@distance(stop))
-  stray = distance_to_stitch(at, @hoop.position(from), @hoop.position(to))
-  (stray - max_stray) * @hoop.steps_per_unit
-}
-
 // Returns a stop for each hole on the way to `last` that's the right distance from this one's, with
 // those nearest to `aim` steps away first.
-fn Track.choices(self, from: Int, last: Int, aim: F64, limits: Limits) -> List<Int> {
-  (start, apart) = (@hole(from), limits.search.apart)
+fn choices(track: Track, from: Int, last: Int, aim: F64, limits: Limits) -> List<Int> {
+  (start, apart) = (track.hole(from), limits.effort.apart)
   var found = List<(Int, F64)>(), previous = start
 
   // A stitch cuts across a turn, so it may cover more of the line than its own length.
@@ -187,13 +86,13 @@ fn Track.choices(self, from: Int, last: Int, aim: F64, limits: Limits) -> List<I
     min(whole(2.0 * limits.max_steps * stops_per_step).round_up(apart), (last - from).abs())
   while span > 0 {
     stop = from + span * (last - from).sign()
-    hole = @hole(stop)
+    hole = track.hole(stop)
     steps = F64(squared_steps(start, hole)).sqrt()
     var outside = max(steps - limits.max_steps, limits.min_steps - steps)
     if hole != previous {
       // The stitch's end and the line's middle both move, so a stray shrinks up to 1.5 times as
       // fast.
-      outside = max(outside, @excess_stray(start, hole, (from + stop) / 2) / 1.5)
+      outside = max(outside, track.excess_stray(start, hole, (from + stop) / 2) / 1.5)
       if outside <= 0.0 { found.push((stop, (steps - aim).abs())) }
       previous = hole
     }
@@ -208,8 +107,8 @@ fn Track.choices(self, from: Int, last: Int, aim: F64, limits: Limits) -> List<I
 // Sews from `first` toward `last`, which may be behind it, until it arrives or has made `count`
 // stitches. Each is as near to `aim` steps long as the later ones allow. Returns none if no
 // stitches within the limits get that far.
-fn Track.aimed_stops(
-  self,
+fn aimed_stops(
+  track: Track,
   first: Int,
   last: Int,
   aim: F64,
@@ -218,11 +117,12 @@ fn Track.aimed_stops(
 ) -> List<Int>? {
   claim if result is some(stops) {
     stops.size > 0
-      and @leads(stops, first, stops[stops.size - 1], limits)
+      and track.leads(stops, first, stops[stops.size - 1], limits)
       and (stops.last() == last or stops.size - 1 == count)
   }
 
-  var stops: List<Int> = [first], untried: List<List<Int>> = [@choices(first, last, aim, limits)]
+  var stops: List<Int> = [first]
+  var untried: List<List<Int>> = [choices(track, first, last, aim, limits)]
 
   // A stop that's a dead end may not be one with fewer stitches left to make.
   var dead_ends = Set<(Int, Int?)>()
@@ -241,19 +141,19 @@ fn Track.aimed_stops(
 
     next = untried[made].remove(0)
     if not dead_ends.has((next, count.map(all => all - made - 1)))
-        and @can_stitch(from, next, limits) {
+        and track.can_stitch(from, next, limits) {
       stops.push(next)
-      untried.push(@choices(next, last, aim, limits))
+      untried.push(choices(track, next, last, aim, limits))
     }
   }
 }
 
 // The same, with only even stitches, which are those within 0.1 mm of the aim.
-fn Track.even_stops(self, first: Int, last: Int, aim: F64, count: Int? = none) -> List<Int>? {
-  for search in Search.all {
+fn even_stops(track: Track, first: Int, last: Int, aim: F64, count: Int? = none) -> List<Int>? {
+  for effort in Effort.all {
     min_steps = max(aim - lock_tolerance, shortest_stitch)
-    even = Limits { min_steps, max_steps: aim + lock_tolerance, search }
-    if @aimed_stops(first, last, aim, even, count) is some(stops) { return stops }
+    even = Limits { min_steps, max_steps: aim + lock_tolerance, effort }
+    if aimed_stops(track, first, last, aim, even, count) is some(stops) { return stops }
   }
 
   none
@@ -263,22 +163,22 @@ fn Track.even_stops(self, first: Int, last: Int, aim: F64, count: Int? = none) -
 type Locks { opening: List<Int>, closing: List<Int> }
 
 fn lock_limits(aim: F64) -> Limits {
-  Limits { max_steps: aim + lock_tolerance, search: :thorough }
+  Limits { max_steps: aim + lock_tolerance, effort: :thorough }
 }
 
 // Returns the stops of one lock, from the line's end inward. It's even if it can be, and has
 // under `count` stitches if the line runs out.
-fn Track.lock(self, first: Int, last: Int, count: LockCount, aim: F64) -> List<Int> {
-  claim result.size > 0 and @leads(result, first, result[result.size - 1], lock_limits(aim))
+fn one_lock(track: Track, first: Int, last: Int, count: LockCount, aim: F64) -> List<Int> {
+  claim result.size > 0 and track.leads(result, first, result[result.size - 1], lock_limits(aim))
 
-  if @even_stops(first, last, aim, count) is some(even) { return even }
+  if even_stops(track, first, last, aim, count) is some(even) { return even }
 
   // Few stitches have to be shortened, and there are many more holes to try for one that does.
   var stops: List<Int> = [first]
   for done in 0..count {
     if stops[done] == last { break }
-    stitch = @even_stops(stops[done], last, aim, count: 1)
-      else @aimed_stops(stops[done], last, aim, lock_limits(aim), count: 1)
+    stitch = even_stops(track, stops[done], last, aim, count: 1)
+      else aimed_stops(track, stops[done], last, aim, lock_limits(aim), count: 1)
       else break
     stops.push(stitch[1])
   }
@@ -287,12 +187,13 @@ fn Track.lock(self, first: Int, last: Int, count: LockCount, aim: F64) -> List<I
 }
 
 // Works inward from both ends, until each has `count` stitches or they would pass each other.
-fn Track.locks(self, count: LockCount, aim: F64) -> Locks {
+fn both_locks(track: Track, count: LockCount, aim: F64) -> Locks {
   claim result.opening.size == result.closing.size > 0
-  claim @leads(result.opening, 0, result.opening[result.opening.size - 1], lock_limits(aim))
-  claim @leads(result.closing, result.closing[0], @end, lock_limits(aim))
+  claim track.leads(result.opening, 0, result.opening[result.opening.size - 1], lock_limits(aim))
+  claim track.leads(result.closing, result.closing[0], track.end, lock_limits(aim))
 
-  (ahead, behind) = (@lock(0, @end, count, aim), @lock(@end, 0, count, aim))
+  (ahead, behind) =
+    (one_lock(track, 0, track.end, count, aim), one_lock(track, track.end, 0, count, aim))
   var size = 1
   while size < min(ahead.size, behind.size) and ahead[size] <= behind[size] { size += 1 }
   Locks { opening: ahead[..size], closing: behind[..size].reversed() }
@@ -306,14 +207,14 @@ fn Locks.join(self, kept: Int, fill: fn(Int, Int) -> List<Int>?) -> List<Int>? {
   @opening[..kept] + between + closing[1..]
 }
 
-fn Track.locked_stops(self, count: LockCount, ordinary: Limits) -> List<Int>? {
+fn locked_stops(track: Track, count: LockCount, ordinary: Limits) -> List<Int>? {
   require 10.0 <= ordinary.max_steps <= 120.0
 
-  claim if result is some(stops) { @leads(stops, 0, @end, ordinary) }
+  claim if result is some(stops) { track.leads(stops, 0, track.end, ordinary) }
   claim if result is some(stops) {
     every i in 1..stops.size {
       if i <= count or i >= stops.size - count {
-        is_allowed(@hole(stops[i - 1]), @hole(stops[i]), longest_lock(ordinary.max_steps))
+        is_allowed(track.hole(stops[i - 1]), track.hole(stops[i]), longest_lock(ordinary.max_steps))
       }
     }
   }
@@ -324,18 +225,22 @@ fn Track.locked_stops(self, count: LockCount, ordinary: Limits) -> List<Int>? {
   prove locking.max_steps * locking.max_steps <= most * most
   prove most * most <= ordinary.max_steps * ordinary.max_steps
 
-  locks = @locks(count, aim)
+  locks = both_locks(track, count, aim)
   if locks.opening.size > count {
-    if locks.join(count, (from, to) => @stops(from, to, ordinary)) is some(stops) { return stops }
+    if locks.join(count, (from, to) => greedy_stops(track, from, to, ordinary)) is some(stops) {
+      return stops
+    }
   }
 
   // The line has no room for ordinary stitches, so lock stitches go all the way around.
-  if @even_stops(0, @end, aim) is some(stops) { return stops }
+  if even_stops(track, 0, track.end, aim) is some(stops) { return stops }
 
   // They can't all be even. If a turn is to blame, the locks may unpick to a gap that divides
   // evenly.
   for kept in reverse 1..locks.opening.size {
-    if locks.join(kept, (from, to) => @even_stops(from, to, aim)) is some(stops) { return stops }
+    if locks.join(kept, (from, to) => even_stops(track, from, to, aim)) is some(stops) {
+      return stops
+    }
   }
 
   // Otherwise the gap needs shorter stitches, or longer ones if the aim is near the shortest.
@@ -346,7 +251,7 @@ fn Track.locked_stops(self, count: LockCount, ordinary: Limits) -> List<Int>? {
 
   prove wide.max_steps * wide.max_steps <= most * most
   for kept in reverse 0..locks.opening.size {
-    if locks.join(kept, (from, to) => @aimed_stops(from, to, aim, wide)) is some(stops) {
+    if locks.join(kept, (from, to) => aimed_stops(track, from, to, aim, wide)) is some(stops) {
       return stops
     }
   }
@@ -361,9 +266,9 @@ fn run_along(curve: Curve, hoop: Hoop, longest: StitchLength, lock: LockCount?) 
   track = Track(curve, hoop)
   ordinary = Limits { max_steps: longest * steps_per_mm }
   found = if lock is some(count) {
-    track.locked_stops(count, ordinary)
+    locked_stops(track, count, ordinary)
   } else {
-    track.stops(0, track.end, ordinary)
+    greedy_stops(track, 0, track.end, ordinary)
   }
 
   stops = found else panic("a line on a large enough cell can be stitched")
