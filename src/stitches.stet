@@ -1,11 +1,9 @@
 // Picks the needle holes along each smooth line.
 import ./curves { Curve }
-import ./hoop { Hoop, squared_steps, steps_per_mm }
+import ./hoop { Hoop, steps_per_mm }
 import ./runs { Run, Sewing }
-import ./tracks {
-  Effort, Limits, Track, is_allowed, shortest_stitch, stops_per_step, stops_per_stride,
-  strides_per_step, whole,
-}
+import ./searches { aimed_stops, greedy_stops }
+import ./tracks { Effort, Limits, Track, is_allowed, shortest_stitch, whole }
 
 // The longest stitch, in millimeters.
 pub type StitchLength = F64 where 1.0 <= it <= 12.0, "must be from 1 to 12 millimeters"
@@ -37,118 +35,7 @@ spec fn is_locked(run: Run, count: Int, longest: F64) -> Bool {
   }
 }
 
-// Returns a stop at the limit of a stitch's reach, and at most one full stitch along the line.
-fn farthest(track: Track, from: Int, last: Int, limits: Limits) -> Int {
-  span = whole(limits.max_steps * strides_per_step) * stops_per_stride
-  var near = from, far = min(from + span, last)
-  if track.reaches(from, far, limits) { return far }
-  while far - near > stops_per_stride {
-    middle = near + (far - near).ceil_div(stops_per_stride) / 2 * stops_per_stride
-    if track.reaches(from, middle, limits) { near = middle } else { far = middle }
-  }
-
-  near
-}
-
-// Makes each stitch as long as it can. That may leave too short a last one, so at a stop from which
-// no stitch leads on, this unpicks the stitch before and tries a shorter one. Returns none if no
-// stitches lead from `first` to `last`.
-fn greedy_stops(track: Track, first: Int, last: Int, limits: Limits) -> List<Int>? {
-  claim if result is some(stops) { track.leads(stops, first, last, limits) }
-
-  var stops: List<Int> = [first], dead_ends = Set<Int>()
-  var next = farthest(track, first, last, limits)
-  loop {
-    invariant stops.is_empty() or stops[0] == first
-
-    from = try stops.last()
-    if from == last { return stops }
-    if next == from {
-      dead_ends.add(from)
-      _ = stops.pop()
-    } else if not dead_ends.has(next) and track.can_stitch(from, next, limits) {
-      stops.push(next)
-      next = farthest(track, next, last, limits)
-    } else {
-      next = max(next - stops_per_stride, from)
-    }
-  }
-}
-
-// Returns a stop for each hole on the way to `last` that's the right distance from this one's, with
-// those nearest to `aim` steps away first.
-fn choices(track: Track, from: Int, last: Int, aim: F64, limits: Limits) -> List<Int> {
-  (start, apart) = (track.hole(from), limits.effort.apart)
-  var found = List<(Int, F64)>(), previous = start
-
-  // A stitch cuts across a turn, so it may cover more of the line than its own length.
-  var span =
-    min(whole(2.0 * limits.max_steps * stops_per_step).round_up(apart), (last - from).abs())
-  while span > 0 {
-    stop = from + span * (last - from).sign()
-    hole = track.hole(stop)
-    steps = F64(squared_steps(start, hole)).sqrt()
-    var outside = max(steps - limits.max_steps, limits.min_steps - steps)
-    if hole != previous {
-      // The stitch's end and the line's middle both move, so a stray shrinks up to 1.5 times as
-      // fast.
-      outside = max(outside, track.excess_stray(start, hole, (from + stop) / 2) / 1.5)
-      if outside <= 0.0 { found.push((stop, (steps - aim).abs())) }
-      previous = hole
-    }
-
-    // Rounding two holes accounts for under 1.5 steps, and the line has to travel the rest.
-    span -= max(whole((outside - 1.5) * stops_per_step), 1).round_up(apart)
-  }
-
-  found.sorted_by(((_, miss)) => miss).map(((stop, _)) => stop)
-}
-
-// Sews from `first` toward `last`, which may be behind it, until it arrives or has made `count`
-// stitches. Each is as near to `aim` steps long as the later ones allow. Returns none if no
-// stitches within the limits get that far.
-fn aimed_stops(
-  track: Track,
-  first: Int,
-  last: Int,
-  aim: F64,
-  limits: Limits,
-  count: Int? = none,
-) -> List<Int>? {
-  claim if result is some(stops) {
-    stops.size > 0
-      and track.leads(stops, first, stops[stops.size - 1], limits)
-      and (stops.last() == last or stops.size - 1 == count)
-  }
-
-  var stops: List<Int> = [first]
-  var untried: List<List<Int>> = [choices(track, first, last, aim, limits)]
-
-  // A stop that's a dead end may not be one with fewer stitches left to make.
-  var dead_ends = Set<(Int, Int?)>()
-  loop {
-    invariant stops.is_empty() or stops[0] == first
-
-    from = try stops.last()
-    made = stops.size - 1
-    if from == last or made == count { return stops }
-    if untried[made].is_empty() {
-      dead_ends.add((from, count.map(all => all - made)))
-      stops.truncate(made)
-      untried.truncate(made)
-      continue
-    }
-
-    next = untried[made].remove(0)
-    if not dead_ends.has((next, count.map(all => all - made - 1)))
-        and track.can_stitch(from, next, limits) {
-      stops.push(next)
-      untried.push(choices(track, next, last, aim, limits))
-    }
-  }
-}
-
-// The same, with only even stitches, which are those within 0.1 mm of the aim.
+// Like `aimed_stops`, with only even stitches, which are those within 0.1 mm of the aim.
 fn even_stops(track: Track, first: Int, last: Int, aim: F64, count: Int? = none) -> List<Int>? {
   for effort in Effort.all {
     min_steps = max(aim - lock_tolerance, shortest_stitch)
