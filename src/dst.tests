@@ -1,5 +1,5 @@
-import ./machine
-import ./sewn { Tenths }
+import ./judges/machine
+import ./judges/sewn { Tenths }
 
 fn file_of(runs: [List<Tenths>]) -> List<u8> {
   encode(runs.map(run => Run { holes: run.map(((x, y)) => Hole { x, y }) }))

@@ -1,6 +1,6 @@
 import random
 import vectors { vec2 }
-import ./inspect { Side }
+import ./judges/inspect { Side }
 import ./mask
 
 // Joins the loops along a random tree.

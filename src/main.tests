@@ -3,10 +3,10 @@ import math { tau }
 import server/scenarios {
   CommandResult, check_all_or_nothing, read_file, read_file_bytes, run_command, write_file,
 }
-import ./inspect { Side }
-import ./machine
-import ./readback
-import ./sewn { Tenths }
+import ./judges/inspect { Side }
+import ./judges/machine
+import ./judges/readback
+import ./judges/sewn { Tenths }
 
 const kite = "++\n++##\n"
 const square = "++++++\n".repeat(6)

@@ -2,13 +2,13 @@
 import math { tau }
 import random
 import vectors { vec2 }
-import ./inspect { Side, Spot, Square }
+import ./judges/inspect { Side, Spot, Square }
+import ./judges/paint
+import ./judges/readback { Arc, attribute, between, circles_in, elements, paths_in, spot }
+import ./judges/sewn
 import ./lines { follow }
 import ./loops
-import ./paint
-import ./sewn
 import ./splices
-import ./readback { Arc, attribute, between, circles_in, elements, paths_in, spot }
 import ./stitches
 import ./styles { Style }
 

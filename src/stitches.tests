@@ -1,10 +1,10 @@
 import random
 import ./design
-import ./inspect { Side }
+import ./judges/inspect { Side }
+import ./judges/readback
+import ./judges/sewn
 import ./mask
 import ./picture
-import ./readback
-import ./sewn
 import ./styles { Style }
 
 fn check_stitches(
