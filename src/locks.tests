@@ -6,7 +6,7 @@ import ./hoop { Hoop }
 import ./judges/inspect { Side }
 import ./judges/slow_search { Course, spacing }
 import ./mask
-import ./stitches { LockCount }
+import ./stitches
 import ./styles { Style }
 
 fn check_even(text: Str, style: Style, cell_size: F64, longest: F64, count: LockCount) {

@@ -6,10 +6,11 @@ import io
 import ./design { Design }
 import ./dst
 import ./hoop { Hoop }
+import ./locks { LockCount }
 import ./mask { Mask }
 import ./picture { CellSize }
 import ./runs { Sewing }
-import ./stitches { LockCount, StitchLength, min_cell_size }
+import ./stitches { StitchLength, min_cell_size }
 import ./styles { Style }
 
 const default_stitch_length = 2.5
