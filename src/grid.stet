@@ -3,6 +3,11 @@
 // With this many units to a cell, every corner of a line falls on a whole number.
 pub const cell_units = 8
 
+// The side of a cell, in millimeters.
+pub type CellSize = F64 where 0.1 <= it <= 10_000.0, "must be from 0.1 to 10000 millimeters"
+
+pub fn millimeters(units: F64, cell_size: CellSize) -> F64 { units / F64(cell_units) * cell_size }
+
 pub data Point { x: Int, y: Int }
 
 // These are in clockwise order.

@@ -5,10 +5,11 @@ import file_details
 import io
 import ./design { Design }
 import ./dst
+import ./grid { CellSize }
 import ./hoop { Hoop }
 import ./locks { LockCount }
 import ./mask { Mask }
-import ./picture { CellSize }
+import ./picture
 import ./runs { Sewing }
 import ./stitches { StitchLength, min_cell_size }
 import ./styles { Style }
@@ -50,7 +51,11 @@ claim before design.fill(_, style, seed) {
   }
 }
 
-claim before picture.svg(_, _, cell_size, _, _) {
+claim before picture.smooth(_, _, cell_size) {
+  any cli.read<Options>(_, _, _, _, _) returned options { identical(cell_size, options.cell_size) }
+}
+
+claim before picture.stitched(_, _, cell_size, _, _) {
   any cli.read<Options>(_, _, _, _, _) returned options { identical(cell_size, options.cell_size) }
 }
 
@@ -61,9 +66,7 @@ claim before stitches.sew(_, _, longest, lock) {
 }
 
 // The stitches that are drawn are ones that were encoded for the machine.
-claim before picture.svg(_, _, _, sewing, _) {
-  if sewing is some(drawn) { dst.encode(drawn.runs) returned _ }
-}
+claim before picture.stitched(_, _, _, sewing, _) { dst.encode(sewing.runs) returned _ }
 
 // A file is only replaced once it's been checked.
 claim before io.save_or_print(out, _) {
@@ -150,19 +153,16 @@ fn sew(shape: Mask, filled: Design, options: Options) -> Sewing {
 fn write_outputs(shape: Mask, filled: Design, options: Options) -> Text {
   out = options.out?.path()
   stitch_file = options.stitches else {
-    write_picture(out, picture.svg(shape, filled, options.cell_size))
-    return picture.summary(filled, options.cell_size, none)
+    smooth = picture.smooth(shape, filled, options.cell_size)
+    write_picture(out, smooth.svg)
+    return smooth.summary
   }
 
   sewing = sew(shape, filled, options)
   contents = dst.encode(sewing.runs)
-  write_both(
-    out,
-    picture.svg(shape, filled, options.cell_size, sewing),
-    stitch_file.path(),
-    contents,
-  )
-  picture.summary(filled, options.cell_size, sewing)
+  stitched = picture.stitched(shape, filled, options.cell_size, sewing)
+  write_both(out, stitched.svg, stitch_file.path(), contents)
+  stitched.summary
 }
 
 fn main() -> u8 {

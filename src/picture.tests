@@ -2,6 +2,7 @@
 import math { tau }
 import random
 import vectors { vec2 }
+import ./curves
 import ./judges/inspect { Side, Spot, Square }
 import ./judges/paint
 import ./judges/readback { Arc, attribute, between, circles_in, elements, paths_in, spot }
@@ -14,7 +15,7 @@ import ./styles { Style }
 
 fn drawn(text: Str, style: Style = :wander, seed: Int = 1, cell_size: CellSize = 10.0) -> Text {
   shape = mask.parse(text)
-  svg(shape, design.fill(shape, style, seed), cell_size)
+  smooth(shape, design.fill(shape, style, seed), cell_size).svg
 }
 
 // The page is life size, and nothing that's drawn is cut off.
@@ -199,7 +200,7 @@ test "any tree's lines keep the rules once they're rounded" (width: Side, height
   var rng = random.new(seed)
   chosen = splices.spanning_trees(choices, choices.map(_ => u32(rng.below(100))))
   rounded = follow(placed, chosen).map(line => curves.rounded(line))
-  picture = svg(shape, Design { curves: rounded, unfilled: [], pinches: [] }, 10.0)
+  picture = smooth(shape, Design { curves: rounded, unfilled: [], pinches: [] }, 10.0).svg
   expect inspect.fault_in(text, paths_in(picture)) is none
 }
 
@@ -392,7 +393,7 @@ fn drawn_with_stitches(text: Str, cell_size: CellSize, seed: Int = 1) -> (Text, 
   shape = mask.parse(text)
   filled = design.fill(shape, :wander, seed)
   sewing = stitches.sew(filled.curves, Hoop(shape, cell_size), 12.0)
-  (svg(shape, filled, cell_size, sewing), sewing)
+  (stitched(shape, filled, cell_size, sewing).svg, sewing)
 }
 
 // The picture shows each hole to 0.001 mm, and its dots and lengths are those of the stitches.
@@ -488,8 +489,8 @@ test "pieces show the same stitches and lengths as whole lines" (
   filled = design.fill(shape, :wander, seed)
   sewing = stitches.sew(filled.curves, Hoop(shape, 7.3), 2.5)
   piece = 30 + Int(extra) * each(1, 20)
-  picture = svg(shape, filled, 7.3, sewing, SizeLimits { whole: 0, piece })
-  expect rejoined(picture) == svg(shape, filled, 7.3, sewing)
+  picture = stitched(shape, filled, 7.3, sewing, SizeLimits { whole: 0, piece }).svg
+  expect rejoined(picture) == stitched(shape, filled, 7.3, sewing).svg
 
   // A piece may run over by one hole, and may follow short lines that nearly make another.
   for part in picture.split_text(" ".repeat(8000)) {
@@ -501,11 +502,11 @@ test "only a stitched picture that's over the limit is drawn in pieces" {
   shape = mask.parse("####.+++\n".repeat(3))
   filled = design.fill(shape, :wander, 1)
   sewing = stitches.sew(filled.curves, Hoop(shape, 10.0), 2.5)
-  whole = svg(shape, filled, 10.0, sewing)
-  expect svg(shape, filled, 10.0, sewing, SizeLimits { whole: whole.size, piece: 99 }) == whole
-  expect svg(shape, filled, 10.0, sewing, SizeLimits { whole: whole.size - 1, piece: 99 }) != whole
-  expect svg(shape, filled, 10.0, none, SizeLimits { whole: 0, piece: 99 })
-    == svg(shape, filled, 10.0)
+  whole = stitched(shape, filled, 10.0, sewing).svg
+  expect stitched(shape, filled, 10.0, sewing, SizeLimits { whole: whole.size, piece: 99 }).svg
+    == whole
+  expect stitched(shape, filled, 10.0, sewing, SizeLimits { whole: whole.size - 1, piece: 99 }).svg
+    != whole
 
   // This leaves a picture of 9 MB alone, whichever megabyte is meant.
   expect 9 * 1024 * 1024 <= SizeLimits {}.whole < 9_900_000

@@ -19,7 +19,7 @@ fn check_stitches(
   filled = design.fill(shape, style, seed)
   sewing = sew(filled.curves, Hoop(shape, cell_size), longest, lock)
   runs = sewing.runs.map(run => run.holes.map(hole => (hole.x, hole.y)))
-  smooth = readback.paths_in(picture.svg(shape, filled, cell_size))
+  smooth = readback.paths_in(picture.smooth(shape, filled, cell_size).svg)
   sewn.check_runs(text, runs, smooth, cell_size, longest)
   if lock is some(count) { sewn.check_locks(runs, count, cell_size, longest) }
 }

@@ -14,6 +14,9 @@ for style in spirals stripes wander; do
   "$PROGRAM" mask --style "$style" -o picture.svg 2> summary
   # Straight passes would take 25 km: 20 mm in each light cell, and 40 mm in each dark one.
   grep -Eq '^1 line, total length 2[1-5][0-9]{3}\.[0-9]{3} m$' summary || { cat summary; exit 1; }
+  # A stitched picture of this size would be drawn in pieces, but a smooth one never is.
+  [ "$(wc -c < picture.svg)" -gt 10000000 ]
+  [ "$(grep -c 'stroke-linecap' picture.svg)" = 0 ]
   [ "$(grep -c 'class="line"' picture.svg)" = 1 ]
   [ "$(tail -n 1 picture.svg)" = '</svg>' ]
 done
