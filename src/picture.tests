@@ -3,6 +3,7 @@ import math { tau }
 import random
 import vectors { vec2 }
 import ./curves
+import ./hoop
 import ./judges/inspect { Side, Spot, Square }
 import ./judges/paint
 import ./judges/readback { Arc, attribute, between, circles_in, elements, paths_in, spot }
@@ -392,7 +393,7 @@ test "all that's drawn can be seen, however wide and crowded the page is" (
 fn drawn_with_stitches(text: Str, cell_size: CellSize, seed: Int = 1) -> (Text, Sewing) {
   shape = mask.parse(text)
   filled = design.fill(shape, :wander, seed)
-  sewing = stitches.sew(filled.curves, Hoop(shape, cell_size), 12.0)
+  sewing = stitches.sew(filled.curves, hoop.Hoop(shape, cell_size), 12.0)
   (stitched(shape, filled, cell_size, sewing).svg, sewing)
 }
 
@@ -487,7 +488,7 @@ test "pieces show the same stitches and lengths as whole lines" (
 ) {
   shape = mask.parse(inspect.random_mask(width, height, seed))
   filled = design.fill(shape, :wander, seed)
-  sewing = stitches.sew(filled.curves, Hoop(shape, 7.3), 2.5)
+  sewing = stitches.sew(filled.curves, hoop.Hoop(shape, 7.3), 2.5)
   piece = 30 + Int(extra) * each(1, 20)
   picture = stitched(shape, filled, 7.3, sewing, SizeLimits { whole: 0, piece }).svg
   expect rejoined(picture) == stitched(shape, filled, 7.3, sewing).svg
@@ -501,7 +502,7 @@ test "pieces show the same stitches and lengths as whole lines" (
 test "only a stitched picture that's over the limit is drawn in pieces" {
   shape = mask.parse("####.+++\n".repeat(3))
   filled = design.fill(shape, :wander, 1)
-  sewing = stitches.sew(filled.curves, Hoop(shape, 10.0), 2.5)
+  sewing = stitches.sew(filled.curves, hoop.Hoop(shape, 10.0), 2.5)
   whole = stitched(shape, filled, 10.0, sewing).svg
   expect stitched(shape, filled, 10.0, sewing, SizeLimits { whole: whole.size, piece: 99 }).svg
     == whole
