@@ -1,7 +1,6 @@
 // oneline MASK [-o FILE] [--style STYLE] [--cell-size MM] [--seed N]
 //   [--stitches FILE [--stitch-length MM] [--lock N]]
 import cli
-import file_details
 import io
 import ./design { Design }
 import ./dst
@@ -9,6 +8,7 @@ import ./grid { CellSize }
 import ./hoop { Hoop }
 import ./locks { LockCount }
 import ./mask { Mask }
+import ./outputs
 import ./picture
 import ./runs { Sewing }
 import ./stitches { StitchLength, min_cell_size }
@@ -70,74 +70,10 @@ claim before picture.stitched(_, _, _, sewing, _) { dst.encode(sewing.runs) retu
 
 // A file is only replaced once it's been checked.
 claim before io.save_or_print(out, _) {
-  if out is some(file) { last is_other_kind(file, _) returned false }
-}
-
-// Whether this is a regular file that isn't empty and doesn't begin with `mark`.
-fn is_other_kind(file: Path, mark: Str) -> Bool {
-  if io.stat(file)?.kind != :file { return false }
-  var reader = io.reader(file)
-  reader.fill(mark.size) > 0 and not reader.buffered().starts_with(mark)
-}
-
-table Clash     | message: LogLine {
-  out_kind      | "--out would overwrite another kind of file"
-  stitches_kind | "--stitches would overwrite another kind of file"
-  same_file     | "--stitches names the same file as --out, and would overwrite it"
-  same_stream   | "--stitches names the place where standard output goes, so the picture needs --out"
+  if out is some(file) { last outputs.is_other_kind(file, _) returned false }
 }
 
 type NothingToSew {}
-type PictureError { problem: io.Error }
-
-// This goes by what's in the file, since a pipe doesn't say where the run's own mask came from.
-fn check_out(out: Path?) {
-  file = out else return
-  is_other = is_other_kind(file, "<svg") catch problem { fail PictureError { problem } }
-  if is_other { fail Clash.out_kind }
-}
-
-fn are_one_file(out: Path, stitch_file: Path) -> Bool {
-  old_picture = io.stat(out) catch problem { fail PictureError { problem } }
-  if old_picture is not none or io.stat(stitch_file) is not none {
-    return io.is_same_file(out, stitch_file)
-  }
-
-  // New files can only be compared by their full paths. A save follows a link to a new file too.
-  a = file_details.resolve_link(out) catch problem { fail PictureError { problem } }
-  b = file_details.resolve_link(stitch_file)
-  io.is_within(a, b) and io.is_within(b, a)
-}
-
-// /dev/tty is a device of its own, which passes all that it gets to the terminal.
-fn is_standard_output(file: Path) -> Bool {
-  io.is_same_file(file, "/dev/stdout")
-    or (Terminal.is_terminal(:output) and io.is_same_file(file, "/dev/tty"))
-}
-
-fn write_picture(out: Path?, svg: Str) {
-  check_out(out)
-  io.save_or_print(out, add => add(svg)) catch problem { fail PictureError { problem } }
-}
-
-fn write_both(out: Path?, svg: Str, stitch_file: Path, contents: [u8]) {
-  if out is some(file) and are_one_file(file, stitch_file) { fail Clash.same_file }
-  if out is none and is_standard_output(stitch_file) { fail Clash.same_stream }
-  check_out(out)
-  if is_other_kind(stitch_file, "LA:") { fail Clash.stitches_kind }
-
-  // The stitch file is begun first and put in place last. So a bad place for it is found before the
-  // picture is touched, and a picture that fails leaves the old stitch file.
-  io.save_or_print(stitch_file, add => {
-    add(contents)
-    if out is none {
-      // Any other way of printing would let a closed pipe end the run quietly, with nothing saved.
-      io.write_stdout(svg) catch problem { fail PictureError { problem } }
-    } else {
-      write_picture(out, svg)
-    }
-  })
-}
 
 fn sew(shape: Mask, filled: Design, options: Options) -> Sewing {
   if filled.curves.is_empty() { fail NothingToSew {} }
@@ -149,19 +85,19 @@ fn sew(shape: Mask, filled: Design, options: Options) -> Sewing {
   stitches.sew(filled.curves, hoop, longest, options.lock)
 }
 
-// Returns the summary.
+// Draws the design, and sews it if --stitches asks for that. Returns the summary.
 fn write_outputs(shape: Mask, filled: Design, options: Options) -> Text {
   out = options.out?.path()
   stitch_file = options.stitches else {
     smooth = picture.smooth(shape, filled, options.cell_size)
-    write_picture(out, smooth.svg)
+    outputs.write_picture(out, smooth.svg)
     return smooth.summary
   }
 
   sewing = sew(shape, filled, options)
   contents = dst.encode(sewing.runs)
   stitched = picture.stitched(shape, filled, options.cell_size, sewing)
-  write_both(out, stitched.svg, stitch_file.path(), contents)
+  outputs.write_both(out, stitched.svg, stitch_file.path(), contents)
   stitched.summary
 }
 
@@ -178,10 +114,9 @@ fn main() -> u8 {
   summary = write_outputs(shape, filled, options) catch e {
     return match e {
       NothingToSew(_) => io.report(1, "oneline: nothing to sew: all of the shape is too narrow")
-      Clash(clash) => cli.report(cli.invalid("oneline", clash.message))
+      outputs.Clash(clash) => cli.report(cli.invalid("oneline", clash.message))
       dst.TooLarge(problem) => io.report(2, "oneline: {problem}")
-      PictureError(failed) => io.report(3, "oneline: couldn't write the picture: {failed.problem}")
-      io.Error(problem) => io.report(3, "oneline: couldn't write the stitch file: {problem}")
+      outputs.WriteError(problem) => io.report(3, "oneline: {problem}")
     }
   }
 

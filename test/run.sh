@@ -135,6 +135,14 @@ awk 'BEGIN { for (y = 0; y < 500; y++) print "##########" }' > tall
 expect_text err "couldn't write the picture"
 cmp mask.dst original.dst
 
+# A mask that's saved at --out while the stitches wait for their reader is kept. Opening the pipe
+# waits for the program's first check, and its stitches are too many to be written without a read.
+mkfifo slow
+{ cp mask late; cat > /dev/null; } < slow &
+expect_exit 2 "$PROGRAM" tall -o late --stitches slow --stitch-length 1
+wait
+cmp late mask
+
 expect_exit 2 "$PROGRAM" missing
 expect_text err 'no such file or folder'
 
