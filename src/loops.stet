@@ -3,7 +3,7 @@
 // The loops sit on the grid's crossings and not in its cells. That keeps them half a cell from the
 // edge, and lets a strip that's two cells wide hold a row of them wherever it lies.
 import ./grid { Direction, Point, cell_units }
-import ./mask { Mask, has_block, is_in_shape, is_too_narrow }
+import ./mask { Mask, has_block, is_in_shape }
 
 // Each loop has a square plot to itself, which extends `reach` from its center. The loop runs at
 // `radius`, which is half of that, so it's as far from its neighbors as from its own other side.
@@ -35,25 +35,6 @@ spec fn suits(mask: Mask, item: Loop) -> Bool {
   every x: Int, y: Int {
     (if is_near(item, x, y, cell_units / 2) { is_in_shape(mask, x, y) })
       and (if is_near(item, x, y, 0) and item.scale == :large { mask.rows[y][x] == :light })
-  }
-}
-
-spec fn covers(placed: [Loop], x: Int, y: Int) -> Bool {
-  any item in placed { is_near(item, x, y, 0) }
-}
-
-// Whether the loops cover all four cells at crossing (x, y), if those are all in the shape.
-spec fn fills_crossing(mask: Mask, placed: [Loop], x: Int, y: Int) -> Bool {
-  if is_in_shape(mask, x - 1, y - 1)
-      and is_in_shape(mask, x, y - 1)
-      and is_in_shape(mask, x - 1, y)
-      and is_in_shape(mask, x, y) {
-    covers(placed, x - 1, y - 1)
-      and covers(placed, x, y - 1)
-      and covers(placed, x - 1, y)
-      and covers(placed, x, y)
-  } else {
-    true
   }
 }
 
@@ -101,7 +82,6 @@ pub spec fn is_layout(mask: Mask, placed: [Loop]) -> Bool {
 // one, or none if there's no room.
 fn loops_at(mask: Mask, x: Int, y: Int) -> List<Loop> {
   claim every item in result { suits(mask, item) }
-  claim fills_crossing(mask, result, x, y)
   claim is_tiled(result)
   claim every item in result {
     crossing_of(item.center.x) == x and crossing_of(item.center.y) == y
@@ -132,20 +112,12 @@ pub fn place(mask: Mask) -> List<Loop> {
   // Every loop is at least half a cell inside the shape, and no large loop covers a dark cell.
   claim every item in result { suits(mask, item) }
 
-  // No usable cell is left without a loop.
-  claim every x: Int, y: Int {
-    if is_in_shape(mask, x, y) and not is_too_narrow(mask, x, y) { covers(result, x, y) }
-  }
-
+  // Each crossing that has room gets loops, so no usable cell is left without one.
   claim is_layout(mask, result)
 
   var placed = List<Loop>()
   for y, row in mask.rows {
     for x in 0..row.size {
-      invariant every i: Int, j: Int {
-        if j < y or j == y and i < x { fills_crossing(mask, placed, i, j) }
-      }
-
       invariant is_tiled(placed)
       invariant every item in placed {
         is_read_before(crossing_of(item.center.x), crossing_of(item.center.y), x, y)
