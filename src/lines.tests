@@ -1,23 +1,13 @@
-import random
 import vectors { vec2 }
 import ./judges/inspect { Side }
-import ./mask
-
-// Joins the loops along a random tree.
-fn lines_in(text: Str, seed: u32 = 0) -> List<Line> {
-  placed = loops.place(mask.parse(text))
-  choices = splices.possible(placed)
-  var rng = random.new(seed)
-  costs = List.filled_by(choices.size, _ => u32(rng.below(100)))
-  follow(placed, splices.spanning_trees(choices, costs))
-}
+import ./samples { random_lines }
 
 fn corners_in(text: Str) -> List<List<(Int, Int)>> {
-  lines_in(text).map(line => line.corners.map(corner => (corner.point.x, corner.point.y)))
+  random_lines(text).map(line => line.corners.map(corner => (corner.point.x, corner.point.y)))
 }
 
 fn paths_in(text: Str, seed: u32) -> List<List<inspect.Spot>> {
-  lines_in(text, seed).map(line => {
+  random_lines(text, seed).map(line => {
     closed = (line.corners + [line.corners[0]]).map(corner => corner.point)
     inspect.through(closed.map(point => vec2(F64(point.x), F64(point.y)) / F64(grid.cell_units)))
   })
@@ -38,7 +28,7 @@ test "a splice between the two scales makes no spike" {
 }
 
 test "two parts that meet only by a narrow neck get a line each" {
-  expect lines_in("++.##\n+++##").size == 2
+  expect random_lines("++.##\n+++##").size == 2
 }
 
 test "any tree gives lines that keep the rules" (width: Side, height: Side, seed: u32) {

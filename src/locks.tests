@@ -1,18 +1,16 @@
 import random
 import vectors { vec2 }
 import ./curves { Ruler }
-import ./design
-import ./hoop { Hoop }
 import ./judges/inspect { Side }
 import ./judges/slow_search { Course, spacing }
-import ./mask
-import ./stitches
+import ./samples { Sample }
 import ./styles { Style }
 
 fn check_even(text: Str, style: Style, cell_size: F64, longest: F64, count: LockCount) {
-  shape = mask.parse(text)
-  (lines, hoop) = (design.fill(shape, style, 1).curves, Hoop(shape, cell_size))
-  for line, run in stitches.sew(lines, hoop, longest, count).runs {
+  sample = Sample(text, style, 1, cell_size)
+  sewing = sample.sew(longest, count)
+  (lines, hoop) = (sample.filled.curves, sewing.hoop)
+  for line, run in sewing.runs {
     (ruler, length) = (Ruler(lines[line]), lines[line].length())
     samples = (length * hoop.steps_per_unit / spacing).to_int() else panic("a line is finite")
     points = List.filled_by(samples + 1, i => {

@@ -7,6 +7,7 @@ import ./judges/inspect { Side }
 import ./judges/machine
 import ./judges/readback
 import ./judges/sewn { Tenths }
+import ./samples { examples }
 
 const kite = "++\n++##\n"
 const square = "++++++\n".repeat(6)
@@ -22,6 +23,16 @@ fn with_tool(scene: fn()) {
     ("old.dst", old_stitches),
   ]
   scenarios.run(main, autostart: false, files: files, scene)
+}
+
+// Plays the scene with each kind of path that can be neither read nor written.
+fn with_broken_path(scene: fn(Str)) {
+  broken = each("nowhere/file", "typo/file", ".", "long".repeat(100), "locked", "closed/file")
+  with_tool(() => {
+    for name in ["locked", "closed/file"] { write_file(name, "") }
+    scenarios.main_host().edit_disk(disk => { disk.denied = ["locked", "closed", "closed/file"] })
+    scene(broken)
+  })
 }
 
 test "prints the picture or saves it, and sums it up on standard error" with scenarios {
@@ -177,21 +188,12 @@ test "a bad option or a missing file exits with 2" with scenarios {
 
 test "the exit code says whether it's the mask or the picture that can't be reached"
     with scenarios {
-  broken = each("nowhere/file", "typo/file", ".", "long".repeat(100), "locked", "closed/file")
-  with_tool(() => {
-    for name in ["locked", "closed/file"] { write_file(name, "") }
-    scenarios.main_host().edit_disk(disk => { disk.denied = ["locked", "closed", "closed/file"] })
+  with_broken_path(broken => {
     expect run_command("{broken} -o old.svg").exit_code == 2
     for source in ["kite", "-"] {
       failed = run_command("{source} -o {broken}", input: kite)
       expect failed.exit_code == 3 and failed.stderr.contains("couldn't write the picture")
     }
-  })
-}
-
-test "a picture that can't be saved exits with 3" with scenarios {
-  with_tool(() => {
-    expect run_command("kite -o nowhere/kite.svg").exit_code == 3
   })
 }
 
@@ -282,8 +284,6 @@ test "a circle whose locks meet has as many stitches as divide it evenly" with s
     expect ran.stderr.contains(", {count} stitches, hoop ")
   })
 }
-
-const examples: [(Str, [u8])] = embed "../examples/"
 
 test "at the defaults, the examples average over 2 mm a stitch" with scenarios {
   set_time_limit(120s)
@@ -396,10 +396,7 @@ test "the stitch file can't go to a terminal that shows the picture" with scenar
 }
 
 test "if either output can't be reached, neither is written" with scenarios {
-  broken = each("nowhere/file", "typo/file", ".", "long".repeat(100), "locked", "closed/file")
-  with_tool(() => {
-    for name in ["locked", "closed/file"] { write_file(name, "") }
-    scenarios.main_host().edit_disk(disk => { disk.denied = ["locked", "closed", "closed/file"] })
+  with_broken_path(broken => {
     for (options, output) in [
       ("-o {broken} --stitches old.dst", "picture"),
       ("-o old.svg --stitches {broken}", "stitch file"),

@@ -1,23 +1,13 @@
 // These read the finished SVG back, and judge what it really draws.
 import math { tau }
-import random
 import vectors { vec2 }
 import ./curves
-import ./hoop
 import ./judges/inspect { Side, Spot, Square }
 import ./judges/paint
 import ./judges/readback { Arc, attribute, between, circles_in, elements, paths_in, spot }
 import ./judges/sewn
-import ./lines { follow }
-import ./loops
-import ./splices
-import ./stitches
+import ./samples { Sample, drawn, examples, random_lines, tenths_of }
 import ./styles { Style }
-
-fn drawn(text: Str, style: Style = :wander, seed: Int = 1, cell_size: CellSize = 10.0) -> Text {
-  shape = mask.parse(text)
-  smooth(shape, design.fill(shape, style, seed), cell_size).svg
-}
 
 // The page is life size, and nothing that's drawn is cut off.
 fn check_page(text: Str, picture: Str, paths: [List<Spot>], cell_size: F64) {
@@ -195,13 +185,9 @@ test "any mask's picture keeps the rules" (width: Side, height: Side, style: Sty
 // The proofs stop before rounding, and a style picks only some of the possible trees.
 test "any tree's lines keep the rules once they're rounded" (width: Side, height: Side, seed: u32) {
   text = inspect.random_mask(width, height, seed)
-  shape = mask.parse(text)
-  placed = loops.place(shape)
-  choices = splices.possible(placed)
-  var rng = random.new(seed)
-  chosen = splices.spanning_trees(choices, choices.map(_ => u32(rng.below(100))))
-  rounded = follow(placed, chosen).map(line => curves.rounded(line))
-  picture = smooth(shape, Design { curves: rounded, unfilled: [], pinches: [] }, 10.0).svg
+  rounded = random_lines(text, seed).map(line => curves.rounded(line))
+  picture =
+    smooth(mask.parse(text), Design { curves: rounded, unfilled: [], pinches: [] }, 10.0).svg
   expect inspect.fault_in(text, paths_in(picture)) is none
 }
 
@@ -222,8 +208,6 @@ test "every light 4 by 4 mask keeps the rules" {
     check_rules(inspect.numbered_mask(code, 4, 4, ".+"), Style.all[code % Style.all.size], code)
   }
 }
-
-const examples: [(Str, [u8])] = embed "../examples/"
 
 test "the examples keep the rules, with one line each" {
   set_time_limit(120s)
@@ -391,10 +375,9 @@ test "all that's drawn can be seen, however wide and crowded the page is" (
 }
 
 fn drawn_with_stitches(text: Str, cell_size: CellSize, seed: Int = 1) -> (Text, Sewing) {
-  shape = mask.parse(text)
-  filled = design.fill(shape, :wander, seed)
-  sewing = stitches.sew(filled.curves, hoop.Hoop(shape, cell_size), 12.0)
-  (stitched(shape, filled, cell_size, sewing).svg, sewing)
+  sample = Sample(text, :wander, seed, cell_size)
+  sewing = sample.sew(12.0)
+  (sample.stitched_svg(sewing), sewing)
 }
 
 // The picture shows each hole to 0.001 mm, and its dots and lengths are those of the stitches.
@@ -405,8 +388,8 @@ fn check_stitched(text: Str, cell_size: CellSize, seed: Int) {
 
   shown = readback.holes_in(picture)
   expect shown.map(run => run.size) == sewing.runs.map(run => run.holes.size)
-  for line, run in sewing.runs {
-    for i, at in sewn.spots_of(run.holes.map(hole => (hole.x, hole.y)), origin, cell_size) {
+  for line, run in tenths_of(sewing) {
+    for i, at in sewn.spots_of(run, origin, cell_size) {
       expect (shown[line][i] - at).length() * cell_size < 0.001
     }
   }
@@ -486,12 +469,11 @@ test "pieces show the same stitches and lengths as whole lines" (
   seed: u32,
   extra: u8,
 ) {
-  shape = mask.parse(inspect.random_mask(width, height, seed))
-  filled = design.fill(shape, :wander, seed)
-  sewing = stitches.sew(filled.curves, hoop.Hoop(shape, 7.3), 2.5)
+  sample = Sample(inspect.random_mask(width, height, seed), :wander, seed, 7.3)
+  sewing = sample.sew(2.5)
   piece = 30 + Int(extra) * each(1, 20)
-  picture = stitched(shape, filled, 7.3, sewing, SizeLimits { whole: 0, piece }).svg
-  expect rejoined(picture) == stitched(shape, filled, 7.3, sewing).svg
+  picture = sample.stitched_svg(sewing, SizeLimits { whole: 0, piece })
+  expect rejoined(picture) == sample.stitched_svg(sewing)
 
   // A piece may run over by one hole, and may follow short lines that nearly make another.
   for part in picture.split_text(" ".repeat(8000)) {
@@ -500,14 +482,11 @@ test "pieces show the same stitches and lengths as whole lines" (
 }
 
 test "only a stitched picture that's over the limit is drawn in pieces" {
-  shape = mask.parse("####.+++\n".repeat(3))
-  filled = design.fill(shape, :wander, 1)
-  sewing = stitches.sew(filled.curves, hoop.Hoop(shape, 10.0), 2.5)
-  whole = stitched(shape, filled, 10.0, sewing).svg
-  expect stitched(shape, filled, 10.0, sewing, SizeLimits { whole: whole.size, piece: 99 }).svg
-    == whole
-  expect stitched(shape, filled, 10.0, sewing, SizeLimits { whole: whole.size - 1, piece: 99 }).svg
-    != whole
+  sample = Sample("####.+++\n".repeat(3))
+  sewing = sample.sew(2.5)
+  whole = sample.stitched_svg(sewing)
+  expect sample.stitched_svg(sewing, SizeLimits { whole: whole.size, piece: 99 }) == whole
+  expect sample.stitched_svg(sewing, SizeLimits { whole: whole.size - 1, piece: 99 }) != whole
 
   // This leaves a picture of 9 MB alone, whichever megabyte is meant.
   expect 9 * 1024 * 1024 <= SizeLimits {}.whole < 9_900_000

@@ -1,10 +1,8 @@
 import random
-import ./design
 import ./judges/inspect { Side }
 import ./judges/readback
 import ./judges/sewn
-import ./mask
-import ./picture
+import ./samples { Sample, tenths_of }
 import ./styles { Style }
 
 fn check_stitches(
@@ -15,11 +13,9 @@ fn check_stitches(
   longest: F64,
   lock: LockCount? = none,
 ) {
-  shape = mask.parse(text)
-  filled = design.fill(shape, style, seed)
-  sewing = sew(filled.curves, Hoop(shape, cell_size), longest, lock)
-  runs = sewing.runs.map(run => run.holes.map(hole => (hole.x, hole.y)))
-  smooth = readback.paths_in(picture.smooth(shape, filled, cell_size).svg)
+  sample = Sample(text, style, seed, cell_size)
+  runs = tenths_of(sample.sew(longest, lock))
+  smooth = readback.paths_in(sample.smooth_svg())
   sewn.check_runs(text, runs, smooth, cell_size, longest)
   if lock is some(count) { sewn.check_locks(runs, count, cell_size, longest) }
 }
@@ -74,9 +70,7 @@ test "a lone loop is locked, whether its locks overlap, just meet or leave room"
 
 // The stitches of a mask's first line, in millimeters.
 fn locked_lengths(text: Str, cell_size: F64, longest: F64, lock: LockCount) -> List<F64> {
-  shape = mask.parse(text)
-  sewing = sew(design.fill(shape, :spirals, 1).curves, Hoop(shape, cell_size), longest, lock)
-  sewn.stitch_lengths(sewing.runs[0].holes.map(hole => (hole.x, hole.y)))
+  sewn.stitch_lengths(tenths_of(Sample(text, :spirals, 1, cell_size).sew(longest, lock))[0])
 }
 
 test "no holes are wasted between the locks" (lock: LockCount) {
