@@ -11,13 +11,18 @@ import ./samples { examples }
 
 const kite = "++\n++##\n"
 const square = "++++++\n".repeat(6)
+
+const ring =
+  "..........\n" + "..++++++++\n".repeat(2) + "..++....++\n".repeat(2) + "..++++++++\n".repeat(2)
+
 const old_picture = "<svg>old</svg>"
 const old_stitches = "LA:old design\r"
 
-fn with_tool(scene: fn()) {
+pub fn with_tool(scene: fn()) {
   files: [(Str, [u8])] = [
     ("kite", kite),
     ("square", square),
+    ("ring", ring),
     ("typo", "##\n#x\n"),
     ("old.svg", old_picture),
     ("old.dst", old_stitches),
@@ -33,6 +38,15 @@ fn with_broken_path(scene: fn(Str)) {
     scenarios.main_host().edit_disk(disk => { disk.denied = ["locked", "closed", "closed/file"] })
     scene(broken)
   })
+}
+
+// The command fails in this way, and changes none of the files that the tests name as outputs.
+pub fn check_refused(command: Str, exit_code: Int, message: Str) {
+  refused = run_command(command)
+  expect refused.exit_code == exit_code and refused.stdout == ""
+  expect refused.stderr.contains(message)
+  expect read_file("old.svg") == old_picture and read_file("old.dst") == old_stitches
+  expect read_file("kite") == kite and read_file_bytes("new") is none
 }
 
 test "prints the picture or saves it, and sums it up on standard error" with scenarios {
@@ -207,7 +221,13 @@ fn saved_runs(name: Str) -> List<List<Tenths>> {
 
 // Judges the saved stitches by the smooth line, and the picture and the summary by those stitches.
 // Returns their average length in millimeters.
-fn check_sewn(text: Str, options: Str, cell_size: F64, longest: F64?, lock: Int? = none) -> F64 {
+pub fn check_sewn(
+  text: Str,
+  options: Str,
+  cell_size: F64,
+  longest: F64?,
+  lock: Int? = none,
+) -> F64 {
   length_option = longest.map(length => " --stitch-length {length}") else ""
   lock_option = lock.map(count => " --lock {count}") else ""
   ran = run_command("- {options} --stitches old.dst{length_option}{lock_option}", input: text)
@@ -248,43 +268,6 @@ test "the machine sews what the picture shows" (width: Side, height: Side, style
   })
 }
 
-test "locks are sewn, drawn and counted" (width: Side, height: Side, seed: u32, lock: LockCount)
-    with scenarios {
-  text = inspect.random_mask(width, height, seed)
-  if inspect.regions_of(text).is_empty() { return }
-  (cell_size, longest) = each((5.0, 1.0), (10.0, 2.5), (20.0, 12.0))
-  with_tool(() => {
-    _ = check_sewn(text, "--seed {seed} -c {cell_size}", cell_size, longest, lock)
-  })
-}
-
-test "a locked circle has no more ordinary stitches than it needs" with scenarios {
-  with_tool(() => {
-    for (input, options, count) in [
-      ("++\n++\n", "-c 20 --lock 2", 16),
-      ("++\n++\n", "-c 100 --stitch-length 12 --lock 3", 18),
-      ("++.++\n++.++\n", "-c 100 --stitch-length 8 --lock 4", 52),
-    ] {
-      ran = run_command("- -o m.svg --stitches m.dst {options}", input)
-      expect ran.exit_code == 0 and ran.stdout == ""
-      expect ran.stderr.contains(", {count} stitches, hoop ")
-    }
-  })
-}
-
-test "a circle whose locks meet has as many stitches as divide it evenly" with scenarios {
-  (options, count) = each(
-    ("--stitch-length 10 --lock 3", 6),
-    ("-c 15 --stitch-length 10 --lock 8", 9),
-    ("-c 6.35 --stitch-length 6 --lock 7", 6),
-  )
-  with_tool(() => {
-    ran = run_command("- -o old.svg --stitches old.dst {options}", input: "++\n++\n")
-    expect ran.exit_code == 0 and ran.stdout == ""
-    expect ran.stderr.contains(", {count} stitches, hoop ")
-  })
-}
-
 test "at the defaults, the examples average over 2 mm a stitch" with scenarios {
   set_time_limit(120s)
   with_tool(() => {
@@ -297,22 +280,11 @@ test "at the defaults, the examples average over 2 mm a stitch" with scenarios {
 test "a ring with blanks around it needs only its own hoop, and two regions get two runs"
     with scenarios {
   with_tool(() => {
-    write_file(
-      "ring",
-      "..........\n"
-        + "..++++++++\n".repeat(2)
-        + "..++....++\n".repeat(2)
-        + "..++++++++\n".repeat(2),
-    )
-    ring = run_command("ring -c 20 -o ring.svg --stitches ring.dst")
-    expect ring.exit_code == 0 and ring.stdout == ""
-    expect ring.stderr.contains(" stitches, hoop 130.0 by 90.0 mm")
+    one = run_command("ring -c 20 -o ring.svg --stitches ring.dst")
+    expect one.exit_code == 0 and one.stdout == ""
+    expect one.stderr.contains(" stitches, hoop 130.0 by 90.0 mm")
     expect read_file("ring.svg") == run_command("ring -c 20 --stitches again.dst").stdout
     expect saved_runs("ring.dst") == saved_runs("again.dst")
-
-    locked = run_command("ring -c 20 -o ring.svg --stitches ring.dst --lock 10")
-    expect locked.exit_code == 0 and locked.stdout == ""
-    expect locked.stderr.contains(" stitches, hoop 130.0 by 90.0 mm")
 
     two = run_command(
       "- -c 5 -s wander --stitch-length 12 -o two.svg --stitches two.dst",
@@ -344,45 +316,29 @@ test "a run that's refused writes nothing" with scenarios {
     write_file("thin", "+#+\n")
     write_file("wide", "++++\n++++\n")
     write_file("dense", "{"#".repeat(100)}\n".repeat(100))
-    for (command, exit_code, message) in [
-      ("tab -o new", 1, "line 2, column 3"),
-      ("blank -o new", 1, "the mask has no # (dark) or + (light) cells"),
-      ("kite -o nowhere/m.svg --stitches new", 3, "couldn't write the picture"),
-      ("kite --stitches nowhere/m.dst", 3, "couldn't write the stitch file"),
-      ("kite --stitch-length 3 --lock 4", 2, "--stitch-length and --lock need --stitches"),
-      ("kite --stitch-length 3", 2, "--stitch-length"),
-      ("kite -o old.svg --stitch-length 2.5", 2, "--stitch-length"),
-      ("kite --stitches new --stitch-length 0.99", 2, "--stitch-length"),
-      ("kite --stitches new --stitch-length 12.01", 2, "--stitch-length"),
-      ("kite --stitches new --stitch-length nan", 2, "--stitch-length"),
-      ("kite --lock 4", 2, "--lock"),
-      ("kite -o old.svg --lock 4 --stitch-length 3", 2, "--stitch-length and --lock"),
-      ("kite --stitches new --lock 0", 2, "--lock"),
-      ("kite --stitches new --lock 11", 2, "--lock"),
-      ("kite --stitches new --lock -1", 2, "--lock"),
-      ("kite -o old.svg --stitches old.dst --lock 2.5", 2, "--lock"),
-      ("kite --stitches new --lock", 2, "--lock"),
-      ("kite -c 4.9 --stitches new", 2, "--cell-size"),
-      ("square --stitches kite", 2, "--stitches"),
-      ("kite -o old.svg --stitches kite", 2, "--stitches"),
-      ("kite -o kite --stitches old.dst", 2, "--out"),
-      ("kite -o old.dst", 2, "--out would overwrite"),
-      ("kite -o old.dst --stitches old.svg", 2, "--out would overwrite"),
-      ("kite -o typo --stitches new", 2, "--out would overwrite"),
-      ("kite -o new --stitches old.svg", 2, "--stitches would overwrite"),
-      ("kite -o new --stitches ./new", 2, "--stitches"),
-      ("kite -o ./old.svg --stitches old.svg", 2, "--stitches"),
-      ("wide -c 10000 --stitches new", 2, "too large"),
-      ("dense -c 10000 -o old.svg --stitches old.dst --stitch-length 1", 2, "too large"),
-      ("thin --stitches new", 1, "nothing to sew"),
-      ("thin -o old.svg --stitches old.dst", 1, "nothing to sew"),
-    ] {
-      refused = run_command(command)
-      expect refused.exit_code == exit_code and refused.stdout == ""
-      expect refused.stderr.contains(message)
-      expect read_file("old.svg") == old_picture and read_file("old.dst") == old_stitches
-      expect read_file("kite") == kite and read_file_bytes("new") is none
-    }
+    check_refused("tab -o new", 1, "line 2, column 3")
+    check_refused("blank -o new", 1, "the mask has no # (dark) or + (light) cells")
+    check_refused("kite -o nowhere/m.svg --stitches new", 3, "couldn't write the picture")
+    check_refused("kite --stitches nowhere/m.dst", 3, "couldn't write the stitch file")
+    check_refused("kite --stitch-length 3", 2, "--stitch-length")
+    check_refused("kite -o old.svg --stitch-length 2.5", 2, "--stitch-length")
+    check_refused("kite --stitches new --stitch-length 0.99", 2, "--stitch-length")
+    check_refused("kite --stitches new --stitch-length 12.01", 2, "--stitch-length")
+    check_refused("kite --stitches new --stitch-length nan", 2, "--stitch-length")
+    check_refused("kite -c 4.9 --stitches new", 2, "--cell-size")
+    check_refused("square --stitches kite", 2, "--stitches")
+    check_refused("kite -o old.svg --stitches kite", 2, "--stitches")
+    check_refused("kite -o kite --stitches old.dst", 2, "--out")
+    check_refused("kite -o old.dst", 2, "--out would overwrite")
+    check_refused("kite -o old.dst --stitches old.svg", 2, "--out would overwrite")
+    check_refused("kite -o typo --stitches new", 2, "--out would overwrite")
+    check_refused("kite -o new --stitches old.svg", 2, "--stitches would overwrite")
+    check_refused("kite -o new --stitches ./new", 2, "--stitches")
+    check_refused("kite -o ./old.svg --stitches old.svg", 2, "--stitches")
+    check_refused("wide -c 10000 --stitches new", 2, "too large")
+    check_refused("dense -c 10000 -o old.svg --stitches old.dst --stitch-length 1", 2, "too large")
+    check_refused("thin --stitches new", 1, "nothing to sew")
+    check_refused("thin -o old.svg --stitches old.dst", 1, "nothing to sew")
   })
 }
 
