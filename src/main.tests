@@ -1,4 +1,5 @@
-// These tests run the real main on a simulated machine.
+// These tests run the real main on a simulated machine. Those of --lock are in locks.tests, and
+// those of saving are in outputs.tests.
 import math { tau }
 import server/scenarios {
   CommandResult, check_all_or_nothing, read_file, read_file_bytes, run_command, write_file,
@@ -9,14 +10,14 @@ import ./judges/readback
 import ./judges/sewn { Tenths }
 import ./samples { examples }
 
-const kite = "++\n++##\n"
+pub const kite = "++\n++##\n"
 const square = "++++++\n".repeat(6)
 
 const ring =
   "..........\n" + "..++++++++\n".repeat(2) + "..++....++\n".repeat(2) + "..++++++++\n".repeat(2)
 
-const old_picture = "<svg>old</svg>"
-const old_stitches = "LA:old design\r"
+pub const old_picture = "<svg>old</svg>"
+pub const old_stitches = "LA:old design\r"
 
 pub fn with_tool(scene: fn()) {
   files: [(Str, [u8])] = [
@@ -30,16 +31,6 @@ pub fn with_tool(scene: fn()) {
   scenarios.run(main, autostart: false, files: files, scene)
 }
 
-// Plays the scene with each kind of path that can be neither read nor written.
-fn with_broken_path(scene: fn(Str)) {
-  broken = each("nowhere/file", "typo/file", ".", "long".repeat(100), "locked", "closed/file")
-  with_tool(() => {
-    for name in ["locked", "closed/file"] { write_file(name, "") }
-    scenarios.main_host().edit_disk(disk => { disk.denied = ["locked", "closed", "closed/file"] })
-    scene(broken)
-  })
-}
-
 // The command fails in this way, and changes none of the files that the tests name as outputs.
 pub fn check_refused(command: Str, exit_code: Int, message: Str) {
   refused = run_command(command)
@@ -48,6 +39,8 @@ pub fn check_refused(command: Str, exit_code: Int, message: Str) {
   expect read_file("old.svg") == old_picture and read_file("old.dst") == old_stitches
   expect read_file("kite") == kite and read_file_bytes("new") is none
 }
+
+// The command draws the picture that its options ask for.
 
 test "prints the picture or saves it, and sums it up on standard error" with scenarios {
   with_tool(() => {
@@ -117,105 +110,9 @@ test "the page is printed at the cell size that was asked for" with scenarios {
   })
 }
 
-test "a bad mask exits with 1, and leaves the old picture alone" with scenarios {
-  with_tool(() => {
-    message = "oneline: line 2, column 2: expected # (dark), + (light), or . or a space (outside)\n"
-    expect run_command("typo -o old.svg") == CommandResult { exit_code: 1, stderr: message }
-    expect read_file("old.svg") == old_picture
-    expect run_command("-", input: "") == CommandResult {
-      exit_code: 1,
-      stderr: "oneline: the mask has no # (dark) or + (light) cells\n",
-    }
-  })
-}
+// With --stitches, the stitch file, the picture and the summary agree.
 
-// The run can't tell where piped text came from, or what was done to it on the way.
-test "no run saves over a mask, however it gets its own" (width: Side, height: Side, seed: u32)
-    with scenarios {
-  text = inspect.random_mask(width, height, seed)
-  saved = each(text, "\u{feff}{text.replace("\n", "\r\n")}", "{" \n".repeat(3000)}{text.trim()}")
-  with_tool(() => {
-    write_file("mine", saved)
-    for (source, input) in [
-      ("mine", ""),
-      ("-", saved),
-      ("-", text.replace("+", "#")),
-      ("kite", ""),
-    ] {
-      refused = run_command("{source} -o mine", input)
-      expect read_file("mine") == saved
-      expect refused.exit_code == 2 and refused.stderr.contains("overwrite")
-    }
-  })
-}
-
-test "a mask with one slip is kept" with scenarios {
-  in_utf16: List<u8> = [0xff, 0xfe, '+', 0, '+', 0, '\n', 0, '+', 0, '+', 0]
-  typed = each(copy "##\t\n##\n".bytes, copy "Patch\n++\n++\n".bytes, in_utf16)
-  option = each("--out", "--stitches")
-  with_tool(() => {
-    write_file("mine", typed)
-    for source in ["kite", "-"] {
-      expect run_command("{source} {option} mine", input: kite) == CommandResult {
-        exit_code: 2,
-        stderr: "oneline: {option} would overwrite another kind of file (see --help)\n",
-      }
-
-      expect read_file_bytes("mine") == typed
-    }
-  })
-}
-
-test "an output replaces just an empty file, or one of its own kind" (rest: List<u8>)
-    with scenarios {
-  (option, mark) = each(("--out", "<svg"), ("--stitches", "LA:"))
-  with_tool(() => {
-    expect run_command("kite {option} fresh").exit_code == 0
-    for start in ["", "\n", "<svg", "<sv", "<SVG", " <svg", "\u{feff}<svg", "<?xml", "LA:", "LA"] {
-      for contents in [copy start.bytes, concat([start, rest])] {
-        write_file("mine", contents)
-        ran = run_command("kite {option} mine")
-        if contents.is_empty() or contents.starts_with(mark) {
-          expect ran.exit_code == 0 and read_file_bytes("mine") == read_file_bytes("fresh")
-        } else {
-          expect read_file_bytes("mine") == contents
-          expect ran.exit_code == 2 and ran.stdout == ""
-          expect ran.stderr.contains("{option} would overwrite")
-        }
-      }
-    }
-  })
-}
-
-test "a bad option or a missing file exits with 2" with scenarios {
-  with_tool(() => {
-    expect run_command("x")
-      == CommandResult { exit_code: 2, stderr: "oneline: \"x\": no such file or folder\n" }
-    for option in ["-c 0", "-c -1", "-c nan", "-c inf", "-s plaid", "--seed 1.5", "-o ./kite"] {
-      refused = run_command("kite {option}")
-      expect refused.exit_code == 2 and refused.stdout == ""
-    }
-
-    expect read_file("kite") == kite
-  })
-}
-
-test "the exit code says whether it's the mask or the picture that can't be reached"
-    with scenarios {
-  with_broken_path(broken => {
-    expect run_command("{broken} -o old.svg").exit_code == 2
-    for source in ["kite", "-"] {
-      failed = run_command("{source} -o {broken}", input: kite)
-      expect failed.exit_code == 3 and failed.stderr.contains("couldn't write the picture")
-    }
-  })
-}
-
-test "whatever fails, the saved picture is the old one or the new one" with scenarios {
-  with_tool(() => check_all_or_nothing("kite -o old.svg"))
-}
-
-fn saved_runs(name: Str) -> List<List<Tenths>> {
+pub fn saved_runs(name: Str) -> List<List<Tenths>> {
   machine.runs_in(read_file_bytes(name) else panic("{name} wasn't saved"))
 }
 
@@ -295,17 +192,30 @@ test "a ring with blanks around it needs only its own hoop, and two regions get 
   })
 }
 
-test "a run replaces what an earlier one saved, but not with the other output" with scenarios {
+// A bad mask or a bad option is refused.
+
+test "a bad mask exits with 1, and leaves the old picture alone" with scenarios {
   with_tool(() => {
-    write_file("m.svg", "")
-    for _ in 0..2 {
-      expect run_command("- -o m.svg --stitches old.dst", input: "++\n++\n") == CommandResult {
-        stderr: "1 line, total length 15.1 mm, 7 stitches, hoop 4.6 by 5.0 mm\n",
-      }
+    message = "oneline: line 2, column 2: expected # (dark), + (light), or . or a space (outside)\n"
+    expect run_command("typo -o old.svg") == CommandResult { exit_code: 1, stderr: message }
+    expect read_file("old.svg") == old_picture
+    expect run_command("-", input: "") == CommandResult {
+      exit_code: 1,
+      stderr: "oneline: the mask has no # (dark) or + (light) cells\n",
+    }
+  })
+}
+
+test "a bad option or a missing file exits with 2" with scenarios {
+  with_tool(() => {
+    expect run_command("x")
+      == CommandResult { exit_code: 2, stderr: "oneline: \"x\": no such file or folder\n" }
+    for option in ["-c 0", "-c -1", "-c nan", "-c inf", "-s plaid", "--seed 1.5", "-o ./kite"] {
+      refused = run_command("kite {option}")
+      expect refused.exit_code == 2 and refused.stdout == ""
     }
 
-    expect run_command("kite -o old.dst").stderr.contains("--out would overwrite")
-    expect run_command("kite --stitches m.svg").stderr.contains("--stitches would overwrite")
+    expect read_file("kite") == kite
   })
 }
 
@@ -318,67 +228,15 @@ test "a run that's refused writes nothing" with scenarios {
     write_file("dense", "{"#".repeat(100)}\n".repeat(100))
     check_refused("tab -o new", 1, "line 2, column 3")
     check_refused("blank -o new", 1, "the mask has no # (dark) or + (light) cells")
-    check_refused("kite -o nowhere/m.svg --stitches new", 3, "couldn't write the picture")
-    check_refused("kite --stitches nowhere/m.dst", 3, "couldn't write the stitch file")
     check_refused("kite --stitch-length 3", 2, "--stitch-length")
     check_refused("kite -o old.svg --stitch-length 2.5", 2, "--stitch-length")
     check_refused("kite --stitches new --stitch-length 0.99", 2, "--stitch-length")
     check_refused("kite --stitches new --stitch-length 12.01", 2, "--stitch-length")
     check_refused("kite --stitches new --stitch-length nan", 2, "--stitch-length")
     check_refused("kite -c 4.9 --stitches new", 2, "--cell-size")
-    check_refused("square --stitches kite", 2, "--stitches")
-    check_refused("kite -o old.svg --stitches kite", 2, "--stitches")
-    check_refused("kite -o kite --stitches old.dst", 2, "--out")
-    check_refused("kite -o old.dst", 2, "--out would overwrite")
-    check_refused("kite -o old.dst --stitches old.svg", 2, "--out would overwrite")
-    check_refused("kite -o typo --stitches new", 2, "--out would overwrite")
-    check_refused("kite -o new --stitches old.svg", 2, "--stitches would overwrite")
-    check_refused("kite -o new --stitches ./new", 2, "--stitches")
-    check_refused("kite -o ./old.svg --stitches old.svg", 2, "--stitches")
     check_refused("wide -c 10000 --stitches new", 2, "too large")
     check_refused("dense -c 10000 -o old.svg --stitches old.dst --stitch-length 1", 2, "too large")
     check_refused("thin --stitches new", 1, "nothing to sew")
     check_refused("thin -o old.svg --stitches old.dst", 1, "nothing to sew")
   })
-}
-
-test "the stitch file can't go to a terminal that shows the picture" with scenarios {
-  with_tool(() => {
-    write_file("/dev/tty", "")
-    refused = run_command("kite --stitches /dev/tty", has_terminal: true)
-    expect refused.exit_code == 2 and read_file("/dev/tty") == ""
-    expect run_command("kite --stitches old.dst", has_terminal: true).exit_code == 0
-  })
-}
-
-test "if either output can't be reached, neither is written" with scenarios {
-  with_broken_path(broken => {
-    for (options, output) in [
-      ("-o {broken} --stitches old.dst", "picture"),
-      ("-o old.svg --stitches {broken}", "stitch file"),
-      ("--stitches {broken}", "stitch file"),
-    ] {
-      failed = run_command("kite {options}")
-      expect failed.exit_code == 3 and failed.stdout == ""
-      expect failed.stderr.contains("couldn't write the {output}")
-      expect read_file("old.svg") == old_picture and read_file("old.dst") == old_stitches
-    }
-  })
-}
-
-test "wherever the disk fills up, the old stitch file is kept" with scenarios {
-  room = each(0..30) * 100
-  with_tool(() => {
-    scenarios.main_host().edit_disk(disk => { disk.free_bytes = room })
-    exit_code = run_command("kite -o old.svg --stitches old.dst").exit_code
-    if exit_code == 0 {
-      expect room > 1000 and saved_runs("old.dst").size == 1
-    } else {
-      expect room < 2900 and exit_code == 3 and read_file("old.dst") == old_stitches
-    }
-  })
-}
-
-test "whatever fails, the saved stitch file is the old one or the new one" with scenarios {
-  with_tool(() => check_all_or_nothing("kite --stitches old.dst"))
 }
