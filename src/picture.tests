@@ -1,280 +1,19 @@
 // These read the finished SVG back, and judge what it really draws.
-import math { tau }
 import vectors { vec2 }
-import ./curves
+import ./design { check_rules }
+import ./judges/drawing { check_lengths, check_page }
 import ./judges/inspect { Side, Spot, Square }
 import ./judges/paint
-import ./judges/readback { Arc, attribute, between, circles_in, elements, paths_in, spot }
+import ./judges/readback { attribute, between, circles_in, elements, paths_in }
 import ./judges/sewn
-import ./samples { Sample, drawn, examples, random_lines, tenths_of }
+import ./samples { Sample, drawn, tenths_of }
 import ./styles { Style }
-
-// The page is life size, and nothing that's drawn is cut off.
-fn check_page(text: Str, picture: Str, paths: [List<Spot>], cell_size: F64) {
-  page = readback.page_of(picture)
-
-  // Both the millimeters and the eighths of a cell are rounded to three places.
-  rounding = 0.0005 + 0.0005 / 8.0 * cell_size
-  expect (page.millimeters - page.size * cell_size).max_abs_component() <= rounding
-
-  paper = between(picture, "id=\"paper\"", ">")
-  expect spot(attribute(paper, "x"), attribute(paper, "y")) == page.corner
-  expect spot(attribute(paper, "width"), attribute(paper, "height")) == page.size
-
-  cells = inspect.cells_of(text).keys()
-  expect readback.shaded_cells(picture) == cells
-  expect cells.all(((x, y)) => page.shows(vec2(F64(x) + 0.5, F64(y) + 0.5), 0.5))
-  expect paths.all(path => path.all(at => page.shows(at, 0.05)))
-  circles = circles_in(picture, "start") + circles_in(picture, "halo")
-  expect circles.all(circle => page.shows(circle.center, circle.radius))
-
-  // The caption is below the shape. A sans-serif letter takes under 0.6 of its size on average.
-  font_size = readback.float(attribute(picture, "font-size")) / 8.0
-  for row in picture.lines().filter(line => line.starts_with("<text")) {
-    left = spot(attribute(row, "x"), attribute(row, "y"))
-    right = left + vec2(0.6 * font_size * F64(between(row, ">", "<").size), 0.0)
-    expect left.y - font_size >= F64(text.lines().size)
-    expect page.shows(left, 0.0) and page.shows(right, font_size / 4.0)  // A "g" hangs this low.
-  }
-}
-
-// The caption counts the lines and gives their total length, and each line's title gives its own.
-fn check_lengths(picture: Str, paths: [List<Spot>], cell_size: F64) {
-  caption = between(picture, "<title>", "<")
-  expect between(picture, "<text", "</text>").ends_with(">{caption}")
-  expect caption.starts_with("{paths.size} line")
-  expect readback.is_length_of(between(caption, "total length ", ","), paths, cell_size)
-  for i, element in elements(picture, "line") {
-    expect readback.is_length_of(
-      between(element, "<title>Line {i + 1}: ", "<"),
-      paths[i..i + 1],
-      cell_size,
-    )
-  }
-}
-
-// A bar lies between two visited cells wherever the opening there is only one cell wide. So no line
-// goes through a bar, and two lines' cells never touch without one.
-fn check_bars(text: Str, picture: Str, paths: [List<Spot>]) {
-  bars = readback.bars_in(picture)
-  var line_in = Map<Square, Int>()
-  for line, path in paths {
-    for i in 1..path.size {
-      (from, to) = (inspect.square_at(path[i - 1]), inspect.square_at(path[i]))
-      expect not bars.has((from, to)) and not bars.has((to, from))
-      if from != to { line_in[to] = line }
-    }
-  }
-
-  cells = inspect.cells_of(text)
-  var narrow = List<(Square, Square)>()
-  for (x, y), line in line_in {
-    for (dx, dy) in [(1, 0), (0, 1)] {
-      gap = ((x, y), (x + dx, y + dy))
-      other = line_in.get(gap.1) else continue
-      expect other == line or bars.has(gap)
-      is_wider = [(x + dy, y + dx), (x - dy, y - dx)].any(
-        ((i, j)) => cells.has((i, j)) and cells.has((i + dx, j + dy))
-      )
-      if not is_wider { narrow.push(gap) }
-    }
-  }
-
-  expect bars.sorted() == narrow.sorted()
-}
-
-// Each line starts at its dot, in the first cell of its region's top row, and runs clockwise.
-fn check_starts(picture: Str, paths: [List<Spot>], regions: [Set<Square>]) {
-  starts = paths.map(path => path[0])
-  expect circles_in(picture, "start").map(dot => dot.center) == starts
-  expect circles_in(picture, "halo").map(halo => halo.center) == starts
-
-  first_cells = regions.filter_map(region => region.keys().min_by(((x, y)) => (y, x)))
-  expect starts.map(start => inspect.square_at(start)).sorted() == first_cells.sorted()
-  expect paths.all(path => (inspect.bends_of(path).sum() - tau).abs() < 1e-6)
-}
-
-// Returns the crossing of the grid that's nearest to this spot.
-fn crossing_near(at: Spot) -> Square { inspect.square_at(at + vec2(0.5, 0.5)) }
-
-// Judges the square around each crossing, which is dark if any cell that meets there is.
-fn check_tones(text: Str, picture: Str, paths: [List<Spot>]) {
-  var dark = Set<Square>(), lengths = Map<Square, F64>()
-  for (x, y) in inspect.cells_of(text.replace("+", ".")) {
-    dark.extend([(x, y), (x + 1, y), (x, y + 1), (x + 1, y + 1)])
-  }
-
-  for path in paths {
-    for i in 1..path.size {
-      square = crossing_near(path[i].mix(path[i - 1], 0.5))
-      lengths.get_or_insert(square, 0.0) += (path[i] - path[i - 1]).length()
-    }
-  }
-
-  // A dark square holds four passes, which rounding can shorten to about 3 cells. A light one holds
-  // two, which splices can stretch to about 2.7. One with no block is only clipped by a slanting
-  // neck.
-  cells = inspect.cells_of(text)
-  for (x, y), length in lengths {
-    expect (length > 2.85) == (dark.has((x, y)) and has_block(cells, x, y))
-  }
-
-  // No turn in a dark square has a radius over 1/8 of a cell. None in a light square has one under
-  // 1/4, unless the line leaves by a slanting neck or for a dark square.
-  arcs = readback.arcs_in(picture)
-  for arc in arcs {
-    (x, y) = crossing_near(arc.middle)
-    if dark.has((x, y)) {
-      expect arc.radius <= 1.0 / 8.0
-    } else if arc.radius < 1.0 / 4.0 {
-      expect has_slanting_neck(cells, x, y)
-        or [(x - 1, y), (x + 1, y), (x, y - 1), (x, y + 1)].any(beside => dark.has(beside))
-    }
-  }
-
-  // No dark turn is wider than any light one, and dark ones are tighter on average.
-  in_dark = arcs.filter(arc => dark.has(crossing_near(arc.middle)))
-  in_light = arcs.filter(arc => not dark.has(crossing_near(arc.middle)))
-  if in_dark.max_by(arc => arc.radius) is some(widest) and not in_light.is_empty() {
-    expect in_light.all(arc => widest.radius <= arc.radius)
-    expect mean_radius_of(in_dark) < mean_radius_of(in_light)
-  }
-}
-
-// Whether the block at this crossing shares one cell with another, and the shape is narrowed from
-// both sides there.
-fn has_slanting_neck(cells: Set<Square>, x: Int, y: Int) -> Bool {
-  [(x - 1, y - 1), (x + 1, y - 1), (x - 1, y + 1), (x + 1, y + 1)].any(
-    ((i, j)) => has_block(cells, i, j) and not has_block(cells, i, y) and not has_block(cells, x, j)
-  )
-}
-
-fn has_block(cells: Set<Square>, x: Int, y: Int) -> Bool {
-  [(x - 1, y - 1), (x, y - 1), (x - 1, y), (x, y)].all(cell => cells.has(cell))
-}
-
-fn check_rules(text: Str, style: Style, seed: Int) {
-  picture = drawn(text, style, seed, 100.0)
-  paths = paths_in(picture)
-  expect inspect.fault_in(text, paths) is none
-  check_page(text, picture, paths, 100.0)
-
-  // No corner is left sharp. An arc is read as eight chords or more, and is under a third of a
-  // circle.
-  expect paths.all(path => inspect.bends_of(path).all(angle => angle.abs() < tau / 24.0))
-
-  regions = inspect.regions_of(text)
-  narrow = inspect.cells_of(text).keys().filter(cell => not regions.any(region => region.has(cell)))
-  expect readback.crosses_in(picture) == narrow
-
-  check_starts(picture, paths, regions)
-  check_bars(text, picture, paths)
-  check_tones(text, picture, paths)
-  check_lengths(picture, paths, 100.0)
-  expect between(picture, "<title>", "<").ends_with(match narrow.size {
-    0 => "m"
-    1 => ", 1 cell unfilled"
-    else => ", {narrow.size} cells unfilled"
-  })
-}
-
-test "any mask's picture keeps the rules" (width: Side, height: Side, style: Style, seed: u32) {
-  check_rules(inspect.random_mask(width, height, seed), style, seed)
-}
-
-// The proofs stop before rounding, and a style picks only some of the possible trees.
-test "any tree's lines keep the rules once they're rounded" (width: Side, height: Side, seed: u32) {
-  text = inspect.random_mask(width, height, seed)
-  rounded = random_lines(text, seed).map(line => curves.rounded(line))
-  picture =
-    smooth(mask.parse(text), Design { curves: rounded, unfilled: [], pinches: [] }, 10.0).svg
-  expect inspect.fault_in(text, paths_in(picture)) is none
-}
-
-test "every 3 by 3 mask keeps the rules" {
-  set_time_limit(120s)
-  for code in 1..Int(3).pow(9) {
-    check_rules(
-      inspect.numbered_mask(code, 3, 3, ".+#"),
-      Style.all[code / 7 % Style.all.size],
-      code,
-    )
-  }
-}
-
-test "every light 4 by 4 mask keeps the rules" {
-  set_time_limit(120s)
-  for code in 1..1 << 16 {
-    check_rules(inspect.numbered_mask(code, 4, 4, ".+"), Style.all[code % Style.all.size], code)
-  }
-}
-
-test "the examples keep the rules, with one line each" {
-  set_time_limit(120s)
-  style = each(Style.all)
-  for (_, contents) in examples {
-    text = contents.utf8() else panic("an example is text")
-    check_rules(text, style, 1)
-    expect elements(drawn(text, style), "line").size == 1
-  }
-}
-
-test "a dark zone gets about twice as much line as a light one" {
-  style = each(Style.all)
-  [path] = paths_in(drawn("##########++++++++++\n".repeat(10), style)) else panic("not one line")
-  var dark = 0.0, light = 0.0
-  for i in 1..path.size {
-    length = (path[i] - path[i - 1]).length()
-    if 1.0 <= path[i].x < 9.0 {
-      dark += length
-    } else if 11.0 <= path[i].x < 19.0 {
-      light += length
-    }
-  }
-
-  expect 1.8 < dark / light < 2.2
-}
-
-// The radius of the picture's turns, averaged over all of the turning that they do.
-fn mean_radius(picture: Str) -> F64 { mean_radius_of(readback.arcs_in(picture)) }
-
-fn mean_radius_of(arcs: [Arc]) -> F64 {
-  arcs.sum(arc => arc.radius * arc.angle) / arcs.sum(arc => arc.angle)
-}
-
-test "a dark spiral turns more tightly than the light band beside it" {
-  arcs = readback.arcs_in(drawn("######++++++++\n".repeat(2) + "######\n".repeat(4), :spirals))
-  expect mean_radius_of(arcs.filter(arc => arc.middle.x < 6.5))
-    < mean_radius_of(arcs.filter(arc => arc.middle.x > 6.5))
-}
-
-test "any shape turns more tightly dark than light" (
-  width: Side,
-  height: Side,
-  style: Style,
-  seed: u32,
-) {
-  text = inspect.random_mask(width, height, seed)
-  if inspect.regions_of(text).is_empty() { return }
-  expect mean_radius(drawn(text.replace("+", "#"), style, seed))
-    < mean_radius(drawn(text.replace("#", "+"), style, seed))
-}
 
 test "the cell size sets the page's size and the length" {
   picture = drawn("++\n++", cell_size: 20.0)
   expect picture.contains("width=\"360mm\"") and picture.contains("viewBox=\"-8 -8 144 ")
   expect picture.contains("<title>1 line, total length 31.4 mm</title>")  // A circle 10 mm across.
   expect drawn("++\n++", cell_size: 2000.0).contains("total length 3.142 m<")
-}
-
-test "a shape with no room at all is drawn as unfilled" {
-  expect drawn(".##.+").contains("0 lines, total length 0.0 mm, 3 cells unfilled")
-  expect drawn(".##.+").contains("d=\"M8 0h16v8h-16zM32 0h8v8h-8z\"")
-}
-
-test "a pinch between two regions is marked with a bar" {
-  expect drawn("++\n++++\n..++").contains("class=\"pinch\" d=\"M16 8 v8\"")
-  expect drawn("++\n++\n.++\n.++").contains("class=\"pinch\" d=\"M8 16 h8\"")
 }
 
 test "the caption mentions red marks only if there's a cross or a bar" {
@@ -304,17 +43,6 @@ test "lines of different lengths each state their own, at any cell size" {
   picture = drawn("++.####.+++\n".repeat(4), each(Style.all), cell_size: cell_size)
   expect paths_in(picture).size == 3
   check_lengths(picture, paths_in(picture), cell_size)
-}
-
-test "a region that curls round to touch itself has a bar there, and still one line" {
-  text = "++++++\n++++++\n++..++\n+++.++\n++++++\n...+++"
-  check_rules(text, each(Style.all), 1)
-  expect readback.bars_in(drawn(text)) == [((2, 4), (3, 4))] and paths_in(drawn(text)).size == 1
-}
-
-test "a dark line's gentle turns are tight too" {
-  check_rules("#++++.\n++++++\n+.+.++", each(Style.all), each(0..10))
-  expect mean_radius(drawn("##\n###\n.##", seed: 34)) < mean_radius(drawn("++\n+++\n.++", seed: 34))
 }
 
 test "the lines of a wide border of small patches can be seen" {
