@@ -44,6 +44,12 @@ pub fn drawn(text: Str, style: Style = :wander, seed: Int = 1, cell_size: CellSi
   Sample(text, style, seed, cell_size).smooth_svg()
 }
 
+pub fn drawn_with_stitches(text: Str, cell_size: CellSize, seed: Int = 1) -> (Text, Sewing) {
+  sample = Sample(text, :wander, seed, cell_size)
+  sewing = sample.sew(12.0)
+  (sample.stitched_svg(sewing), sewing)
+}
+
 // Returns each run's holes, in the form that the judges take.
 pub fn tenths_of(sewing: Sewing) -> List<List<Tenths>> {
   sewing.runs.map(run => run.holes.map(hole => (hole.x, hole.y)))
