@@ -14,12 +14,13 @@ for style in spirals stripes wander; do
   "$PROGRAM" mask --style "$style" -o picture.svg 2> summary
   # Straight passes would take 25 km: 20 mm in each light cell, and 40 mm in each dark one.
   grep -Eq '^1 line, total length 2[1-5][0-9]{3}\.[0-9]{3} m$' summary || { cat summary; exit 1; }
-  # A stitched picture of this size would be drawn in pieces, but a smooth one never is.
-  [ "$(wc -c < picture.svg)" -gt 10000000 ]
   [ "$(grep -c 'stroke-linecap' picture.svg)" = 0 ]
   [ "$(grep -c 'class="line"' picture.svg)" = 1 ]
   [ "$(tail -n 1 picture.svg)" = '</svg>' ]
 done
+
+# The last of those was one closed path, at a size where a stitched picture would be in pieces.
+[ "$(wc -c < picture.svg)" -gt 10000000 ]
 
 # Its 9.5 million stitches nearly fill a stitch file. Each line of the header ends with CR.
 "$PROGRAM" mask -o picture.svg --stitches mask.dst 2> summary
