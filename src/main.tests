@@ -165,6 +165,18 @@ test "the machine sews what the picture shows" (width: Side, height: Side, style
   })
 }
 
+test "the example in README.md prints what it shows" with scenarios {
+  with_tool(() => {
+    for (name, contents) in examples { write_file("examples/{name}", contents) }
+    expect run_command("examples/leaf.txt -o leaf.svg")
+      == CommandResult { stderr: "1 line, total length 604.5 mm, 1 cell unfilled\n" }
+    expect run_command("examples/leaf.txt -o leaf.svg --stitches leaf.dst --lock 4")
+      == CommandResult {
+        stderr: "1 line, total length 592.6 mm, 249 stitches, hoop 65.0 by 55.0 mm, 1 cell unfilled\n",
+      }
+  })
+}
+
 test "at the defaults, the examples average over 2 mm a stitch" with scenarios {
   set_time_limit(120s)
   with_tool(() => {
