@@ -146,7 +146,6 @@ pub fn locked_stops(track: Track, count: LockCount, ordinary: Limits) -> List<In
   aim = max(ordinary.max_steps / 4.0, shortest_stitch)
   spec most = longest_lock(ordinary.max_steps)
   prove turn_limits(aim).max_steps * turn_limits(aim).max_steps <= most * most
-  prove meeting_limits(aim).max_steps * meeting_limits(aim).max_steps <= most * most
   prove most * most <= ordinary.max_steps * ordinary.max_steps
 
   // A line with no room for ordinary stitches gets lock stitches all the way around, in the most

@@ -1,9 +1,7 @@
 // These tests run the real main on a simulated machine. Those of --lock are in locks.tests, and
 // those of saving are in outputs.tests.
 import math { tau }
-import server/scenarios {
-  CommandResult, check_all_or_nothing, read_file, read_file_bytes, run_command, write_file,
-}
+import server/scenarios { CommandResult, read_file, read_file_bytes, run_command, write_file }
 import ./judges/inspect { Side }
 import ./judges/machine
 import ./judges/readback

@@ -1,7 +1,7 @@
 // Judges stitches by the rules, with none of the program's code. A hole is in tenths of a
 // millimeter from the origin, with y upward, and a spot is in cells.
 import vectors { vec2 }
-import ./inspect { Spot, Square }
+import ./inspect { Spot }
 
 pub type Tenths = (Int, Int)
 
