@@ -122,13 +122,13 @@ are three exceptions.
 ## What's proved and what's tested
 These things are proved for every mask, style and seed.
 - Before its corners are rounded, each region has exactly one closed line, and there are no others.
-  It visits every cell of its region, stays an eighth of a cell inside it, and never crosses or touches
-  itself or another line.
+  It visits every cell of its region, never leaves that region, and never crosses or touches itself or
+  another line.
 - Exactly the cells and the gaps that are too narrow are picked for a red mark.
 - Each line gets one run of stitches, which ends in its first hole, and has no stitch under 0.5 mm or
   over your length.
 - With `--lock N`, none of a run's first N or last N stitches is over a quarter of your length plus
-  0.1 mm, or 0.7 mm if that's more.
+  0.1 mm, or 0.7 mm if that's more. A short run may have fewer than N in all.
 - The machine moves that are made from the runs put the needle in exactly their holes, in order, with
   three or more jumps before each run and none inside one.
 - Your style, seed, stitch length and locks reach the code that uses them, your cell size reaches the
@@ -137,13 +137,14 @@ These things are proved for every mask, style and seed.
 The proofs don't rule out a crash or an endless loop. Each stitch's length and its distance from the
 line are checked as it's chosen, and the program panics if it can't find stitches that pass.
 
-Everything else is only tested, mostly by reading the output back for all small masks and for random
-ones.
+Everything else is only tested, mostly by reading the output back for random masks and for every
+3 by 3 one.
 - The rounded lines and the stitches keep the first rule above. Stitches can always be found, and
   follow their line at your cell size.
 - Dark zones get tighter turns, each style has its look, and locks keep their other limits.
 - The mask is read correctly, and the picture's size, marks, starts and lengths are right.
-- The saved stitch file, its header and the picture agree. No real machine has tried one.
+- The saved stitch file holds those moves, and agrees with its header and the picture. No real machine
+  has tried one.
 - The check of a file's kind gives the right answer for each output, and a failed save leaves the old
   file.
 
